@@ -1,0 +1,157 @@
+// A grammar in the form that the parser uses, with numbers in place of names.
+
+import unicode
+import ./notation { GrammarError }
+
+// A value is a position in the grammar's values, and a variable is one in its rule's variables.
+pub type Term = value(Size) | variable(Size)
+
+// A symbol has a term for every feature of its category. A feature that was left out has a
+// variable that's used nowhere else, which is why it agrees with anything.
+pub data Symbol { category: Size, terms: List<Term> }
+
+// A variable that stands for a feature that was left out has no name.
+pub data Rule { origin: Origin, head: Symbol, body: List<Symbol>, variables: List<Text?> }
+
+// An entry of the word list is a rule with no body, which covers one word.
+pub type Origin = line(Int) | entry
+
+// Its rules don't include entries. A quoted word in a rule is a category too, named with its
+// quotes.
+pub data Category {
+  name: Text,
+  features: Set<Text> = Set(),
+  rules: List<Size> = [],
+  has_words: Bool = false,
+}
+
+// The category of a whole sentence, which is the head of the first rule.
+pub const sentence_category = 0
+
+pub type Grammar {
+  pub readonly categories: List<Category> = [],
+  pub readonly rules: List<Rule> = [],
+  pub readonly values: Set<Text> = Set(),
+  category_ids: Map<Text, Size> = Map(),
+  rule_ids: Map<RuleKey, Size> = Map(),
+  entries: Map<Text, List<Size>> = Map(),
+}
+
+// Rules that differ only in their variables' names, or the order of their features, have one key.
+data RuleKey { is_entry: Bool, head: Symbol, body: List<Symbol> }
+
+pub fn Grammar.new(rules_text: Str, word_list: Str) -> Grammar fails GrammarError {
+  rules = notation.read_rules(rules_text)
+  listings = notation.read_word_list(word_list)
+  if rules.is_empty() {
+    fail GrammarError { part: :rules, line: 1, message: "there are no rules" }
+  }
+
+  // All of a category's features have to be known before any of its symbols is numbered.
+  var grammar = Grammar {}
+  for rule in rules {
+    grammar.declare(rule.head)
+    for element in rule.body { grammar.declare(symbol_of(element)) }
+  }
+
+  for listing in listings {
+    for entry in listing.entries { grammar.declare(entry) }
+  }
+
+  for rule in rules {
+    _ = grammar.add_rule(:line(rule.line), rule.head, rule.body.map(element => symbol_of(element)))
+    for element in rule.body {
+      if element is :literal(word) { grammar.add_entry(word, symbol_of(element)) }
+    }
+  }
+
+  for listing in listings {
+    for word in listing.words {
+      for entry in listing.entries { grammar.add_entry(word, entry) }
+    }
+  }
+
+  grammar.refuse_undefined_categories()
+  grammar
+}
+
+// Returns the rules that are a word's entries.
+pub fn Grammar.entries_of(self, word: Str) -> List<Size> { @entries.get(unicode.nfc(word)) else [] }
+
+fn symbol_of(element: notation.Element) -> notation.Symbol {
+  match element {
+    :symbol(symbol) => symbol
+    :literal(word) => notation.Symbol { category: "\"{unicode.nfc(word)}\"" }
+  }
+}
+
+fn Grammar.declare(edit self, symbol: notation.Symbol) {
+  id = @category_ids.get_or_insert(symbol.category, @categories.size)
+  if id == @categories.size { @categories.push(Category { name: symbol.category }) }
+  for feature in symbol.features { @categories[id].features.add(feature.name) }
+}
+
+fn Grammar.add_entry(edit self, word: Str, entry: notation.Symbol) {
+  id = @add_rule(:entry, entry, [])
+  @entries.get_or_insert(unicode.nfc(word), []).push_unique(id)
+}
+
+// Returns the rule's number. A rule that's repeated is kept once, or it would double its readings.
+fn Grammar.add_rule(
+  edit self,
+  origin: Origin,
+  written_head: notation.Symbol,
+  written_body: [notation.Symbol],
+) -> Size {
+  var variables = List<Text?>(), body = List<Symbol>()
+  head = @number_symbol(written_head, edit variables)
+  for part in written_body { body.push(@number_symbol(part, edit variables)) }
+
+  id = @rule_ids.get_or_insert(RuleKey { is_entry: origin is :entry, head, body }, @rules.size)
+  if id < @rules.size { return id }
+
+  edit category = @categories[head.category]
+  if origin is :entry { category.has_words = true } else { category.rules.push(id) }
+  @rules.push(Rule { origin, head, body, variables })
+  id
+}
+
+fn Grammar.number_symbol(
+  edit self,
+  symbol: notation.Symbol,
+  edit variables: List<Text?>,
+) -> Symbol {
+  category = @category_ids[symbol.category]
+  var terms = List<Term>()
+  for name in @categories[category].features {
+    terms.push(match symbol.features.first_where(feature => feature.name == name)?.term {
+      some(:value(value)) => {
+        @values.add(value)
+        :value(@values.position(value) else panic("the value was just added"))
+      }
+      some(:variable(variable)) => :variable(number_variable(variable, edit variables))
+      none => :variable(number_variable(none, edit variables))
+    })
+  }
+
+  Symbol { category, terms }
+}
+
+fn number_variable(name: Text?, edit variables: List<Text?>) -> Size {
+  if name is not none and variables.find(name) is some(known) { return known }
+  variables.push(name)
+  variables.size - 1
+}
+
+// A category that nothing makes is most likely misspelled, and its rule would never apply.
+fn Grammar.refuse_undefined_categories(self) {
+  for rule in @rules {
+    :line(line) = rule.origin else continue
+    for part in rule.body {
+      category = @categories[part.category]
+      if category.rules.is_empty() and not category.has_words {
+        fail GrammarError { part: :rules, line, message: "no rule or word makes {category.name}" }
+      }
+    }
+  }
+}
