@@ -18,3 +18,8 @@
 5. No reading of a mistaken sentence breaks fewer agreements than the one that I'm shown.
 6. The two words that I'm told clash really have different values for something that they have to
    share.
+
+## Other rules
+- A circle of rules that uses up no word is refused unless two rules in a row fix different values,
+  as `N[bar=1] -> N[bar=0]` does. A value that arrives through a variable isn't considered.
+- A rule or an entry that's written twice counts once, even if its variables have other names.

@@ -1,6 +1,7 @@
 // A grammar in the form that the parser uses, with numbers in place of names.
 
 import unicode
+import ./cycles
 import ./notation { GrammarError }
 
 // A value is a position in the grammar's values, and a variable is one in its rule's variables.
@@ -72,6 +73,7 @@ pub fn Grammar.new(rules_text: Str, word_list: Str) -> Grammar fails GrammarErro
   }
 
   grammar.refuse_undefined_categories()
+  grammar.refuse_cycles()
   grammar
 }
 
@@ -154,4 +156,13 @@ fn Grammar.refuse_undefined_categories(self) {
       }
     }
   }
+}
+
+fn Grammar.refuse_cycles(self) {
+  cycle = cycles.find_cycle(@categories, @rules) else return
+  :line(line) = @rules[cycle[0]].origin else panic("an entry has no parts, so it's in no cycle")
+  names = cycle.map(id => @categories[@rules[id].head.category].name)
+  path = "{names.join(" -> ")} -> {names[0]}"
+  message = "{names[0]} can be made of just itself ({path}), so its readings would never end"
+  fail GrammarError { part: :rules, line, message }
 }

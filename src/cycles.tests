@@ -1,0 +1,27 @@
+import ./grammar { Grammar }
+import ./notation { GrammarError }
+
+test "rules that go round in a circle are refused" {
+  expect Grammar("S -> A\nA -> B | W\nB -> A", "w: W") fails GrammarError {
+    part: :rules,
+    line: 2,
+    message: "A can be made of just itself (A -> B -> A), so its readings would never end",
+  }
+}
+
+test "a circle is found through empty parts and through variables" {
+  rules = each(
+    "S -> S | W",
+    "S -> E S E | W\nE -> F F\nF -> ()",
+    "S -> S S | ()",
+    "S[n=?x] -> S[n=?x] | W",
+    "S[n=a] -> S[n=b] | W\nS[n=b] -> S[n=a]",
+  )
+
+  expect Grammar(rules, "w: W") fails GrammarError { line: 1, .. }
+}
+
+test "recursion that uses up a word or changes a value is allowed" {
+  rules = each("S -> S W | W S | S S | W", "S -> E S W | ()\nE -> ()", "S[bar=1] -> S[bar=0] | W")
+  expect Grammar(rules, "w: W").rules.size > 0
+}
