@@ -1,0 +1,168 @@
+// An Earley parser, which finds every phrase that could be part of the sentence. What it knows
+// about a phrase's features is left to a Features type, so one parser can ignore them, enforce them
+// or count how many are broken. It always continues from the cheapest item, so the first whole
+// sentence that it finds has the least cost.
+
+import ./grammar { Grammar, Rule, sentence_category }
+
+// What is known about a rule's variables while its parts are being found, and then about the
+// features of its head.
+pub trait Features: Key + Copy + Owned {
+  // Nothing is known yet.
+  begin(rule: Rule) -> Self
+
+  // Takes in a phrase as the rule's part at this position, or returns none if it can't be used.
+  advance(self, rule: Rule, position: Size, phrase: Self) -> Priced<Self>?
+
+  // Returns what the finished phrase may offer to the rule above it.
+  finish(self, rule: Rule) -> List<Priced<Self>>
+}
+
+// The cost is the number of agreements that a step breaks.
+pub data Priced<T: Owned> { cost: Int, features: T }
+
+// A whole phrase of a category, or the first few parts of a rule.
+pub type Kind = phrase(Size) | partial(Size, Size)
+
+// It covers the words from start up to end, and its state is a position in the chart's states.
+pub data Item { kind: Kind, start: Size, end: Size, state: Size }
+
+// How an item was made, from which other items. `advanced` has a partial item and then a phrase.
+pub type Way = begun | advanced(Size, Size) | finished(Size)
+
+// An item has only the ways that make it at its least cost.
+pub data Found { item: Item, cost: Int, ways: List<Way> }
+
+// The sentences are the items that cover all of the words.
+pub data Chart<F: Features> {
+  items: List<Found> = [],
+  states: Set<F> = Set(),
+  sentences: List<Size> = [],
+}
+
+// `cheapest` stops at the first sentence, and keeps one way for each item.
+pub type Wanted = all | cheapest
+
+// Each word is given as its entries.
+pub fn parse<F: Features>(grammar: Grammar, words: [List<Size>], wanted: Wanted) -> Chart<F> {
+  var parser = Parser<F> { grammar, words, wanted }
+  parser.run()
+  take parser.chart
+}
+
+// The rules that are waiting for a category at one place in the sentence, and the phrases of it
+// that start there. Whichever of a pair arrives second is combined with the other.
+data Meeting { waiting: List<Size> = [], phrases: List<Size> = [] }
+
+type Parser<F: Features> {
+  grammar: read Grammar,
+  words: [List<Size>],
+  wanted: Wanted,
+  chart: Chart<F> = Chart<F> {},
+  item_ids: Map<Item, Size> = Map(),
+  agenda: Heap<(Int, Size)> = Heap(),            // Each has a cost and an item.
+  meetings: Map<(Size, Size), Meeting> = Map(),  // By the place and the category.
+
+  // A long sentence takes the same few steps very often. The key is the rule, the position in it
+  // and the two states, and the value is a cost and a state.
+  steps: Map<(Size, Size, Size, Size), (Int, Size)?> = Map(),
+}
+
+fn Parser.run(edit self) {
+  @predict(0, sentence_category)
+  while @agenda.pop((a, b) => a < b) is some((cost, id)) {
+    if cost > @chart.items[id].cost { continue }  // A cheaper way was found after this was queued.
+
+    item = @chart.items[id].item
+    match item.kind {
+      :partial(rule, position) => @continue_rule(id, rule, position)
+      :phrase(category) => {
+        if category == sentence_category and item.start == 0 and item.end == @words.size {
+          @chart.sentences.push(id)
+          if @wanted is :cheapest { return }
+        }
+
+        edit meeting = @meetings[(item.start, category)]
+        meeting.phrases.push(id)
+        for partial in copy meeting.waiting { @combine(partial, id) }
+      }
+    }
+  }
+}
+
+// Begins each way of making a category at a place, unless that has been done.
+fn Parser.predict(edit self, place: Size, category: Size) {
+  if @meetings.has((place, category)) { return }
+  @meetings[(place, category)] = Meeting {}
+
+  grammar = @grammar
+  for rule in grammar.categories[category].rules { @begin(rule, place, place) }
+  if place == @words.size { return }
+  for entry in copy @words[place] {
+    if grammar.rules[entry].head.category == category { @begin(entry, place, place + 1) }
+  }
+}
+
+fn Parser.begin(edit self, rule: Size, start: Size, end: Size) {
+  state = @state_id(F.begin(@grammar.rules[rule]))
+  @add(Item { kind: :partial(rule, 0), start, end, state }, 0, :begun)
+}
+
+fn Parser.continue_rule(edit self, id: Size, rule_id: Size, position: Size) {
+  grammar = @grammar
+  rule = grammar.rules[rule_id]
+  item = @chart.items[id].item
+  if rule.body.get(position) is some(part) {
+    @predict(item.end, part.category)
+    edit meeting = @meetings[(item.end, part.category)]
+    meeting.waiting.push(id)
+    for phrase in copy meeting.phrases { @combine(id, phrase) }
+    return
+  }
+
+  for head in @chart.states.key_at(item.state).finish(rule) {
+    phrase = Item { ..item, kind: :phrase(rule.head.category), state: @state_id(head.features) }
+    @add(phrase, @chart.items[id].cost + head.cost, :finished(id))
+  }
+}
+
+fn Parser.combine(edit self, partial_id: Size, phrase_id: Size) {
+  partial = @chart.items[partial_id].item
+  phrase = @chart.items[phrase_id].item
+  :partial(rule, position) = partial.kind else panic("only a partial item waits")
+  (step_cost, state) = @step(rule, position, partial.state, phrase.state) else return
+
+  item = Item { kind: :partial(rule, position + 1), start: partial.start, end: phrase.end, state }
+  cost = @chart.items[partial_id].cost + @chart.items[phrase_id].cost + step_cost
+  @add(item, cost, :advanced(partial_id, phrase_id))
+}
+
+fn Parser.step(edit self, rule: Size, position: Size, state: Size, phrase: Size) -> (Int, Size)? {
+  key = (rule, position, state, phrase)
+  if @steps.get(key) is some(known) { return known }
+
+  next = @chart.states.key_at(state)
+    .advance(@grammar.rules[rule], position, @chart.states.key_at(phrase))
+  step = next.map(priced => (priced.cost, @state_id(priced.features)))
+  @steps[key] = step
+  step
+}
+
+fn Parser.state_id(edit self, features: F) -> Size {
+  @chart.states.add(features)
+  @chart.states.position(features) else panic("the state was just added")
+}
+
+fn Parser.add(edit self, item: Item, cost: Int, way: Way) {
+  id = @item_ids.get_or_insert(item, @chart.items.size)
+  if id == @chart.items.size {
+    @chart.items.push(Found { item, cost, ways: [way] })
+  } else if cost < @chart.items[id].cost {
+    @chart.items[id] = Found { item, cost, ways: [way] }
+  } else {
+    if cost == @chart.items[id].cost and @wanted is :all { @chart.items[id].ways.push(way) }
+    return
+  }
+
+  @agenda.push((cost, id), (a, b) => a < b)
+}
