@@ -14,6 +14,12 @@ pub data Symbol { category: Size, terms: List<Term> }
 // A variable that stands for a feature that was left out has no name.
 pub data Rule { origin: Origin, head: Symbol, body: List<Symbol>, variables: List<Text?> }
 
+// Says whether a variable is used by the head, or by a part from this position on.
+pub fn Rule.still_needs(self, variable: Size, position: Size) -> Bool {
+  @head.terms.has(:variable(variable))
+    or @body[position..].any(part => part.terms.has(:variable(variable)))
+}
+
 // An entry of the word list is a rule with no body, which covers one word.
 pub type Origin = line(Int) | entry
 
