@@ -16,6 +16,10 @@ pub trait Features: Key + Copy + Owned {
 
   // Returns what the finished phrase may offer to the rule above it.
   finish(self, rule: Rule) -> List<Priced<Self>>
+
+  // Says whether an item with these features is always as good as one with the others, given that
+  // it has cost this much less so far.
+  can_replace(self, _other: Self, _saving: Int) -> Bool { false }
 }
 
 // The cost is the number of agreements that a step breaks.
@@ -40,7 +44,8 @@ pub data Chart<F: Features> {
   sentences: List<Size> = [],
 }
 
-// `cheapest` stops at the first sentence, and keeps one way for each item.
+// `cheapest` stops at the first sentence, keeps one way for each item, and drops an item if another
+// can replace it.
 pub type Wanted = all | cheapest
 
 // Each word is given as its entries.
@@ -60,8 +65,9 @@ type Parser<F: Features> {
   wanted: Wanted,
   chart: Chart<F> = Chart<F> {},
   item_ids: Map<Item, Size> = Map(),
-  agenda: Heap<(Int, Size)> = Heap(),            // Each has a cost and an item.
-  meetings: Map<(Size, Size), Meeting> = Map(),  // By the place and the category.
+  agenda: Heap<(Int, Size)> = Heap(),                   // Each has a cost and an item.
+  meetings: Map<(Size, Size), Meeting> = Map(),         // By the place and the category.
+  rivals: Map<(Kind, Size, Size), List<Size>> = Map(),  // The items kept, by kind, start and end.
 
   // A long sentence takes the same few steps very often. The key is the rule, the position in it
   // and the two states, and the value is a cost and a state.
@@ -72,6 +78,7 @@ fn Parser.run(edit self) {
   @predict(0, sentence_category)
   while @agenda.pop((a, b) => a < b) is some((cost, id)) {
     if cost > @chart.items[id].cost { continue }  // A cheaper way was found after this was queued.
+    if @wanted is :cheapest and not @keep_if_useful(id) { continue }
 
     item = @chart.items[id].item
     match item.kind {
@@ -88,6 +95,21 @@ fn Parser.run(edit self) {
       }
     }
   }
+}
+
+// Returns false if an item that was kept earlier can replace this one.
+fn Parser.keep_if_useful(edit self, id: Size) -> Bool {
+  found = @chart.items[id]
+  features = @chart.states.key_at(found.item.state)
+  edit rivals = @rivals.get_or_insert((found.item.kind, found.item.start, found.item.end), [])
+  for rival_id in rivals {
+    rival = @chart.items[rival_id]
+    saving = found.cost - rival.cost
+    if @chart.states.key_at(rival.item.state).can_replace(features, saving) { return false }
+  }
+
+  rivals.push(id)
+  true
 }
 
 // Begins each way of making a category at a place, unless that has been done.
