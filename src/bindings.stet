@@ -1,6 +1,6 @@
 // Features that have to agree, for finding the consistent readings.
 
-import ./chart { Features, Priced }
+import ./chart { Features, NoContext, Priced }
 import ./grammar { Rule, Term }
 
 // A term for each of a rule's variables, or for each feature of a phrase. Those that have no value
@@ -28,7 +28,7 @@ pub Bindings is Features {
     Priced { cost: 0, features: renumbered(kept) }
   }
 
-  fn finish(self, rule: Rule) -> List<Priced<Bindings>> {
+  fn finish(self, rule: Rule, _context: NoContext) -> List<Priced<Bindings>> {
     [Priced { cost: 0, features: renumbered(rule.head.terms.map(term => some(@resolve(term)))) }]
   }
 }

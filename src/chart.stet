@@ -8,6 +8,9 @@ import ./grammar { Grammar, Rule, sentence_category }
 // What is known about a rule's variables while its parts are being found, and then about the
 // features of its head.
 pub trait Features: Key + Copy + Owned {
+  // Whatever `finish` needs to know about the whole sentence.
+  type Context: Owned
+
   // Nothing is known yet.
   begin(rule: Rule) -> Self
 
@@ -15,12 +18,14 @@ pub trait Features: Key + Copy + Owned {
   advance(self, rule: Rule, position: Size, phrase: Self) -> Priced<Self>?
 
   // Returns what the finished phrase may offer to the rule above it.
-  finish(self, rule: Rule) -> List<Priced<Self>>
+  finish(self, rule: Rule, context: Self.Context) -> List<Priced<Self>>
 
   // Says whether an item with these features is always as good as one with the others, given that
   // it has cost this much less so far.
   can_replace(self, _other: Self, _saving: Int) -> Bool { false }
 }
+
+pub data NoContext {}
 
 // The cost is the number of agreements that a step breaks.
 pub data Priced<T: Owned> { cost: Int, features: T }
@@ -49,8 +54,13 @@ pub data Chart<F: Features> {
 pub type Wanted = all | cheapest
 
 // Each word is given as its entries.
-pub fn parse<F: Features>(grammar: Grammar, words: [List<Size>], wanted: Wanted) -> Chart<F> {
-  var parser = Parser<F> { grammar, words, wanted }
+pub fn parse<F: Features>(
+  grammar: Grammar,
+  words: [List<Size>],
+  wanted: Wanted,
+  context: F.Context,
+) -> Chart<F> {
+  var parser = Parser<F> { grammar, words, wanted, context }
   parser.run()
   take parser.chart
 }
@@ -63,6 +73,7 @@ type Parser<F: Features> {
   grammar: read Grammar,
   words: [List<Size>],
   wanted: Wanted,
+  context: read F.Context,
   chart: Chart<F> = Chart<F> {},
   item_ids: Map<Item, Size> = Map(),
   agenda: Heap<(Int, Size)> = Heap(),                   // Each has a cost and an item.
@@ -142,7 +153,7 @@ fn Parser.continue_rule(edit self, id: Size, rule_id: Size, position: Size) {
     return
   }
 
-  for head in @chart.states.key_at(item.state).finish(rule) {
+  for head in @chart.states.key_at(item.state).finish(rule, @context) {
     phrase = Item { ..item, kind: :phrase(rule.head.category), state: @state_id(head.features) }
     @add(phrase, @chart.items[id].cost + head.cost, :finished(id))
   }

@@ -4,7 +4,12 @@ import ./grammar { Grammar }
 // Returns the binary trees over this many words.
 fn bracketings(size: Size) -> Forest {
   grammar = Grammar("S -> S S", "w: S")
-  parsed = chart.parse<Bindings>(grammar, List.filled(size, grammar.entries_of("w")), :all)
+  parsed = chart.parse<Bindings>(
+    grammar,
+    List.filled(size, grammar.entries_of("w")),
+    :all,
+    chart.NoContext {},
+  )
   Forest(parsed.items, parsed.sentences)
 }
 

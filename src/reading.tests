@@ -13,7 +13,12 @@ const word_list = "the: Det\nstuff: N\nbark: V[num=pl]\nbarked: V"
 fn reading_of(sentence: Str) -> Reading {
   grammar = Grammar(rules, word_list)
   words = sentence.words().map(word => Text(word))
-  parsed = chart.parse<Bindings>(grammar, words.map(word => grammar.entries_of(word)), :all)
+  parsed = chart.parse<Bindings>(
+    grammar,
+    words.map(word => grammar.entries_of(word)),
+    :all,
+    chart.NoContext {},
+  )
   consistent(grammar, words, Forest(parsed.items, parsed.sentences).tree(0) else panic("no tree"))
 }
 

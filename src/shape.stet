@@ -1,6 +1,6 @@
 // Parses with the features ignored, to tell a mistake of agreement from one of structure.
 
-import ./chart { Features, Priced }
+import ./chart { Features, NoContext, Priced }
 import ./grammar { Grammar, Rule, sentence_category }
 
 // Where a sentence stops fitting the rules, even with the features ignored.
@@ -21,12 +21,14 @@ Ignored is Features {
     Priced { cost: 0, features: self }
   }
 
-  fn finish(self, _rule: Rule) -> List<Priced<Ignored>> { [Priced { cost: 0, features: self }] }
+  fn finish(self, _rule: Rule, _context: NoContext) -> List<Priced<Ignored>> {
+    [Priced { cost: 0, features: self }]
+  }
 }
 
 // Returns none if the words make a sentence.
 pub fn find_stuck(grammar: Grammar, words: [List<Size>]) -> Stuck? {
-  parsed = chart.parse<Ignored>(grammar, words, :cheapest)
+  parsed = chart.parse<Ignored>(grammar, words, :cheapest, NoContext {})
   if not parsed.sentences.is_empty() { return none }
 
   position =

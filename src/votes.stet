@@ -3,6 +3,7 @@
 // each variable, and a tie is left open for the rest of the sentence. This is Fitch's method for
 // the fewest changes on a family tree.
 
+import ./candidates { Candidates }
 import ./chart { Features, Priced }
 import ./forest { Forest, Use }
 import ./grammar { Grammar, Rule, Symbol, Term }
@@ -25,8 +26,20 @@ Votes is Features {
     Priced { cost, features: next }
   }
 
-  fn finish(self, rule: Rule) -> List<Priced<Votes>> {
-    [Priced { cost: 0, features: @offer(rule.head) }]
+  fn finish(self, rule: Rule, context: Candidates) -> List<Priced<Votes>> {
+    var settled: List<Priced<Votes>> = [Priced { cost: 0, features: self }]
+    for slot, term in rule.head.terms {
+      // A tally can't say that two features must end up the same. So a variable that's passed up
+      // twice is settled here, once for each value that it could have.
+      values = context.values[rule.head.category][slot]
+      if term is :variable(variable)
+          and is_first_of_several(rule.head, slot)
+          and not values.is_empty() {
+        settled = settled.flat_map(so_far => values.map(value => settle(so_far, variable, value)))
+      }
+    }
+
+    settled.map(each => Priced { cost: each.cost, features: each.features.offer(rule.head) })
   }
 
   fn can_replace(self, other: Votes, saving: Int) -> Bool {
@@ -57,6 +70,18 @@ fn Votes.count(edit self, part: Symbol, phrase: Votes) -> Int {
   broken
 }
 
+fn is_first_of_several(head: Symbol, slot: Size) -> Bool {
+  term = head.terms[slot]
+  not head.terms[..slot].has(term) and head.terms[slot + 1..].has(term)
+}
+
+fn settle(take votes: Priced<Votes>, variable: Size, value: Size) -> Priced<Votes> {
+  var settled = votes
+  settled.cost += settled.features.tallies[variable].penalty(value)
+  settled.features.tallies[variable] = tally.single(value)
+  settled
+}
+
 fn Votes.offer(self, head: Symbol) -> Votes {
   Votes {
     tallies: head.terms.map(term => match term {
@@ -71,7 +96,7 @@ pub data Closest { tree: List<Use>, values: Values, broken: Int }
 
 // Returns none if the words have no tree at all.
 pub fn closest(grammar: Grammar, words: [List<Size>]) -> Closest? {
-  parsed = chart.parse<Votes>(grammar, words, :cheapest)
+  parsed = chart.parse<Votes>(grammar, words, :cheapest, candidates.for_sentence(grammar, words))
   broken = parsed.items[try parsed.sentences.first()].cost
   tree = Forest(parsed.items, parsed.sentences).tree(0) else panic("a sentence has a tree")
   offers = tree.map(use => copy parsed.states.key_at(use.state))

@@ -63,5 +63,17 @@ test "words with many entries don't multiply the items" {
     "w: {entries.join(" | ")}\nx: W[a=9, b=9]\ny: W[a=8, b=8]",
   )
   words = "w w w w w w w w x y x y".words().map(word => grammar.entries_of(word))
-  expect chart.parse<Votes>(grammar, words, :cheapest).items.size < 2000
+  expect chart.parse<Votes>(
+    grammar,
+    words,
+    :cheapest,
+    candidates.for_sentence(grammar, words),
+  ).items.size < 2000
+}
+
+test "a variable that's passed up as two features still has one value" {
+  tied = "S -> Two[a=?x, b=?y] V[num=?x] V[num=?y]\nTwo[a=?n, b=?n] -> N[num=?n]"
+  grammar = Grammar(tied, "{word_list}\nalgo: N")
+  expect fewest(grammar, "algo comen comen") == 0
+  expect fewest(grammar, each("algo come comen", "gato come comen", "gato comen comen")) == 1
 }
