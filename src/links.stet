@@ -41,6 +41,10 @@ pub fn broken_links(links: [Link], values: Values) -> List<Link> {
   links.filter(link => value_at(values, link.upper) != value_at(values, link.lower))
 }
 
+pub fn holding_links(links: [Link], values: Values) -> List<Link> {
+  links.filter(link => value_at(values, link.upper) == value_at(values, link.lower))
+}
+
 // A link's end that has a value of its own, from a word's entry or from a rule.
 pub data Source { link: Link, is_upper: Bool, value: Size }
 
@@ -89,6 +93,15 @@ pub fn Groups.new(grammar: Grammar, tree: [Use], holding: [Link]) -> Groups {
 fn Groups.add_source(edit self, end: End, source: Source) {
   :variable(variable) = end.term else return
   @sources.get_or_insert(@group_of[end.node][variable], []).push(source)
+}
+
+// Returns everything that gives one end of a link its value.
+pub fn Groups.sources_of(self, link: Link, is_upper: Bool) -> List<Source> {
+  end = if is_upper { link.upper } else { link.lower }
+  match end.term {
+    :value(value) => [Source { link, is_upper, value }]
+    :variable(variable) => @sources.get(@group_of[end.node][variable]) else []
+  }
 }
 
 // A variable that no word or rule gives a value has none.
