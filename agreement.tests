@@ -1,0 +1,67 @@
+const rules = """
+  S -> NP[num=?n] VP[num=?n]
+  NP[num=?n] -> Det[num=?n] N[num=?n] | NP[num=?n] PP
+  VP[num=?n] -> V[num=?n] | V[num=?n] NP | VP[num=?n] PP
+  PP -> "near" NP
+  """
+
+const word_list = """
+  the: Det
+  this: Det[num=sg]
+  dog: N[num=sg]
+  dogs: N[num=pl]
+  sheep: N[num=sg] | N[num=pl]
+  sees: V[num=sg]
+  see: V[num=pl]
+  saw: V
+  """
+
+fn outcome_of(sentence: Str) -> Outcome {
+  Grammar(rules, word_list).parse_words(sentence.words().map(word => Text(word)))
+}
+
+fn readings_of(sentence: Str) -> Readings {
+  :accepted(readings) = outcome_of(sentence) else panic("it wasn't accepted")
+  readings
+}
+
+test "a correct sentence has its reading" {
+  readings = readings_of("the dogs see")
+  expect readings.count() == 1 and not readings.is_ambiguous() and readings.get(1) is none
+  expect "{readings.first()}"
+    == "(S (NP[num=pl] (Det[num=pl] the) (N[num=pl] dogs)) (VP[num=pl] (V[num=pl] see)))"
+}
+
+test "a word with several entries has a reading for each one that agrees" {
+  expect readings_of("the sheep sees").count() == 1
+  both = readings_of("the sheep saw")
+  expect both.is_ambiguous() and both.first_items(1).size == 1
+  expect both.first_items(9).map(each => copy each.root().variables["n"]).sorted() == ["pl", "sg"]
+}
+
+test "a sentence with billions of readings is still accepted" {
+  readings = readings_of("the dog sees the dogs{" near the dog".repeat(20)}")
+  expect readings.count() == 24_466_267_020
+  expect readings.get(24_466_267_019)?.words.size == 65
+}
+
+test "a sentence that only fails to agree is a mistake" {
+  expect outcome_of("the dog near the dogs see") is :mistake(mistake)
+    and "{mistake}" == `"dog" has num=sg, but "see" has num=pl`
+}
+
+test "a sentence with the wrong structure isn't called a mistake, even if its words clash too" {
+  expect outcome_of("this dogs see the") is :no_parse(stuck)
+    and stuck == Stuck { position: 4, expected: ["N"] }
+  expect outcome_of("") is :no_parse(stuck) and stuck.position == 0
+}
+
+test "every unknown word is reported" {
+  expect outcome_of("the cat sees a dog") is :unknown_words(unknown)
+    and unknown
+      == [UnknownWord { position: 1, text: "cat" }, UnknownWord { position: 3, text: "a" }]
+}
+
+test "a grammar that can't be read says why" {
+  expect Grammar(rules, "the: Det") fails GrammarError { part: :rules, line: 2, .. }
+}
