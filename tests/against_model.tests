@@ -1,0 +1,73 @@
+import agreement { Grammar }
+import random
+import ./audit
+import ./model
+import ./worlds { World }
+
+type Seen =
+  | cyclic
+  | too_many_trees
+  | no_parse
+  | one_reading
+  | several_readings
+  | one_clash
+  | several_clashes
+
+// Compares the package with the model on a random grammar, and returns what came of each sentence.
+fn compare(seed: u64) -> List<Seen> {
+  var rng = random.new(seed)
+  world = worlds.random_world(edit rng)
+  grammar = Grammar(worlds.rules_text(world), worlds.word_list_text(world)) catch e {
+    expect e.message.contains("can be made of just itself")
+    return [:cyclic]
+  }
+
+  List.filled_by(
+    4,
+    _ => compare_sentence(world, grammar, worlds.random_sentence(edit rng, world, 5)),
+  )
+}
+
+fn compare_sentence(world: World, grammar: Grammar, words: [Text]) -> Seen {
+  outcome = grammar.parse_words(words)
+  trees = model.all_trees(world, words, 1000) catch _ { return :too_many_trees }
+  fewest = trees.map(tree => model.fewest_broken(tree)).min() else {
+    expect outcome is :no_parse(_)
+    return :no_parse
+  }
+
+  if fewest > 0 {
+    :mistake(mistake) = outcome else panic("it should be a mistake")
+    audit.expect_sound(world, words, mistake.reading, mistake.clashes)
+
+    // The audit shows that this number is real. It can beat the model's only by using a rule inside
+    // itself for the same words, which the model doesn't try.
+    expect 1 <= mistake.clashes.size <= fewest
+    return if fewest == 1 { :one_clash } else { :several_clashes }
+  }
+
+  :accepted(readings) = outcome else panic("it should be accepted")
+  consistent = trees.filter(tree => model.fewest_broken(tree) == 0).map(tree => copy tree.outline)
+  found = readings.first_items(consistent.size + 1)
+  expect readings.count() == consistent.size
+  expect found.map(reading => audit.outline(reading, reading.root())).sorted()
+    == consistent.sorted()
+  for reading in found { audit.expect_sound(world, words, reading, []) }
+  if found.size == 1 { :one_reading } else { :several_readings }
+}
+
+test "it agrees with the model on any small grammar" (seed: u64) {
+  set_time_limit(120s)
+  _ = compare(seed)
+}
+
+test "it agrees with the model on a fixed run of grammars, which has every kind of outcome" {
+  set_time_limit(120s)
+  var seen = Map<Seen, Int>()
+  for seed in 0..2000 {
+    for kind in compare(u64(seed)) { seen.increment(kind) }
+  }
+
+  expect Seen.all.all(kind => seen[kind] >= 100)
+  expect seen[:too_many_trees] < seen.values().sum() / 10
+}

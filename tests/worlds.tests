@@ -1,0 +1,101 @@
+// Small random grammars and sentences. They have so few names that parts often have to agree.
+
+import random { Rng }
+
+// Each feature has a value, such as "a", or a variable, such as "?x".
+pub data Symbol { category: Text, features: Map<Text, Text> }
+pub data Rule { head: Symbol, body: List<Symbol> }
+
+// A rule's line is one more than its position.
+pub data World { rules: List<Rule>, entries: Map<Text, List<Symbol>> }
+
+pub const values: List<Text> = ["a", "b", "c"]
+pub const variables: List<Text> = ["?x", "?y"]
+const categories: List<Text> = ["S", "A", "B"]
+
+pub fn random_world(edit rng: Rng) -> World {
+  var world = World { rules: [], entries: Map() }
+  for category in categories {
+    for _ in 0..rng.between(1, 3) {
+      word = pick(edit rng, ["u", "v", "w"])
+      world.entries.get_or_insert(word, []).push_unique(random_symbol(edit rng, category, 0.0))
+    }
+  }
+
+  for index in 0..rng.between(2, 5) {
+    head = random_symbol(edit rng, if index == 0 { "S" } else { pick(edit rng, categories) }, 0.8)
+    size = [0, 1, 1, 2, 2, 2, 2, 3, 3][rng.below(9)]
+    body = List.filled_by(size, _ => random_symbol(edit rng, pick(edit rng, categories), 0.8))
+    rule = Rule { head, body }
+    if not world.rules.any(other => essence(other) == essence(rule)) { world.rules.push(rule) }
+  }
+
+  world
+}
+
+fn pick(edit rng: Rng, names: [Text]) -> Text { names[rng.below(names.size)] }
+
+fn random_symbol(edit rng: Rng, category: Str, variable_share: F64) -> Symbol {
+  var features = Map<Text, Text>()
+  for name in ["f", "g"] {
+    if rng.chance(0.25) { continue }
+    features[name] = pick(edit rng, if rng.chance(variable_share) { variables } else { values })
+  }
+
+  Symbol { category, features }
+}
+
+// Returns a text that's the same for rules that mean the same, since a repeated rule counts once.
+fn essence(rule: Rule) -> Text {
+  symbols = [rule.head] + rule.body
+  terms = symbols.flat_map(symbol => ["f", "g"].map(name => copy symbol.features.get(name) else ""))
+  named = terms.map(term => {
+    if not term.starts_with("?") { return copy term }
+    if terms.count(other => other == term) == 1 { "" } else { "?{terms.find(term) else 0}" }
+  })
+
+  "{symbols.map(symbol => symbol.category)} {named}"
+}
+
+// Most of these would parse with the features ignored. Some are cut short, or have a word changed.
+pub fn random_sentence(edit rng: Rng, world: World, most_words: Size) -> List<Text> {
+  var words = List<Text>(), stack: List<Text> = ["S"], expansions = rng.between(1, 5)
+  while words.size < most_words and stack.pop() is some(category) {
+    rules = world.rules.filter(rule => rule.head.category == category)
+    if expansions > 0 and rng.choice(rules) is some(rule) {
+      expansions -= 1
+      stack.extend(rule.body.reversed().map(part => copy part.category))
+    } else {
+      fitting = world.entries.filter((_, entries) => entries.any(each => each.category == category))
+      words.push(
+        pick(edit rng, if rng.chance(0.95) { fitting.keys() } else { world.entries.keys() })
+      )
+    }
+  }
+
+  words
+}
+
+pub fn rules_text(world: World) -> Text {
+  world.rules
+    .map(rule => {
+      body = if rule.body.is_empty() {
+        "()"
+      } else {
+        rule.body.map(part => written(part)).join(" ")
+      }
+
+      "{written(rule.head)} -> {body}\n"
+    })
+    .join("")
+}
+
+pub fn word_list_text(world: World) -> Text {
+  world.entries
+    .map((word, entries) => "{word}: {entries.map(entry => written(entry)).join(" | ")}\n")
+    .join("")
+}
+
+fn written(symbol: Symbol) -> Text {
+  "{symbol.category}[{symbol.features.map((name, term) => "{name}={term}").join(", ")}]"
+}
