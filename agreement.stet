@@ -2,7 +2,7 @@
 // and names the two words that clash when they don't. README.md describes the notation.
 //
 //     grammar = agreement.Grammar("S -> N[num=?n] V[num=?n]", "dog: N[num=sg]\nbark: V[num=pl]")
-//     match grammar.parse_words(["dog", "bark"]) {
+//     match grammar.parse("Dog bark.") {
 //       :accepted(readings) => Console.print("{readings.first()}")
 //       :mistake(mistake) => Console.print("{mistake}")
 //       :unknown_words(_) | :no_parse(_) => Console.print("That isn't a sentence.")
@@ -17,6 +17,7 @@ import ./src/forest { Forest }
 import ./src/grammar
 import ./src/notation
 import ./src/reading
+import ./src/sentence
 import ./src/shape
 import ./src/votes
 
@@ -47,9 +48,15 @@ pub fn Grammar.new(rules: Str, word_list: Str) -> Grammar fails GrammarError {
   Grammar { compiled: Frozen.of(grammar.Grammar(rules, word_list)) }
 }
 
+// Parses a sentence as a person would write it, with a capital and a full stop or without them.
+pub fn Grammar.parse(self, text: Str) -> Outcome { @parse_words(@split(text)) }
+
+// Returns the words that `parse` sees, which are what the positions in its outcome count.
+pub fn Grammar.split(self, text: Str) -> List<Text> { sentence.split(@compiled.value, text) }
+
 // Parses a sentence that has already been split into words.
 pub fn Grammar.parse_words(self, words: [Text]) -> Outcome {
-  entries = words.map(word => @compiled.entries_of(word))
+  entries = sentence.look_up(@compiled.value, words)
   var unknown = List<UnknownWord>()
   for position, text in words {
     if entries[position].is_empty() { unknown.push(UnknownWord { position, text }) }

@@ -16,9 +16,7 @@ const word_list = """
   saw: V
   """
 
-fn outcome_of(sentence: Str) -> Outcome {
-  Grammar(rules, word_list).parse_words(sentence.words().map(word => Text(word)))
-}
+fn outcome_of(sentence: Str) -> Outcome { Grammar(rules, word_list).parse(sentence) }
 
 fn readings_of(sentence: Str) -> Readings {
   :accepted(readings) = outcome_of(sentence) else panic("it wasn't accepted")
@@ -64,4 +62,10 @@ test "every unknown word is reported" {
 
 test "a grammar that can't be read says why" {
   expect Grammar(rules, "the: Det") fails GrammarError { part: :rules, line: 2, .. }
+}
+
+test "a sentence can be written as prose, and its words are reported as they were typed" {
+  expect outcome_of("The dog sees.") is :accepted(_)
+  expect outcome_of("This dogs see!") is :mistake(mistake)
+    and mistake.clashes[0].first.text == "This"
 }

@@ -1,0 +1,60 @@
+// Splits a sentence as a person would write it into words, and looks those up.
+
+import unicode
+import ./grammar { Grammar }
+
+const opening_marks: List<Text> = ["(", "[", "\"", "“", "„", "«", "¿", "¡"]
+const closing_marks: List<Text> = [".", ",", ";", ":", "!", "?", "…", ")", "]", "\"", "”", "“", "»"]
+const end_marks: List<Text> = [".", "!", "?"]
+
+// Punctuation is split off a word unless the word is listed with it, as "etc." might be. Marks that
+// end the sentence are dropped unless the grammar has them.
+pub fn split(grammar: Grammar, sentence: Str) -> List<Text> {
+  var words = List<Text>()
+  for chunk in unicode.words(sentence) {
+    var rest = chunk, closing = List<Text>()
+    while entries_at(grammar, rest, is_first: words.all(word => opening_marks.has(word)))
+        .is_empty() {
+      if opening_marks.first_where(mark => rest != mark and rest.starts_with(mark)) is some(mark) {
+        words.push(mark)
+        rest = rest.trim_prefix(mark)
+      } else if closing_marks.first_where(mark => rest != mark and rest.ends_with(mark))
+          is some(mark) {
+        closing.push(mark)
+        rest = rest.trim_suffix(mark)
+      } else {
+        break
+      }
+    }
+
+    words.push(rest)
+    words.append(closing.reversed())
+  }
+
+  while words.last() is some(last) and end_marks.has(last) and grammar.entries_of(last).is_empty() {
+    _ = words.pop()
+  }
+
+  words
+}
+
+// Returns each word's entries.
+pub fn look_up(grammar: Grammar, words: [Text]) -> List<List<Size>> {
+  first = words.find_where(word => not opening_marks.has(word))
+  List.filled_by(words.size, at => entries_at(grammar, words[at], is_first: at == first))
+}
+
+// The first word may have a capital just because it's first. Anywhere else case matters, as it does
+// in a word with more capitals, since mW and MW are different units.
+fn entries_at(grammar: Grammar, word: Str, is_first: Bool) -> List<Size> {
+  var entries = grammar.entries_of(word)
+  if is_first
+      and word.chars.list().count(c => unicode.is_upper(c)) == 1
+      and starts_with_capital(word) {
+    for entry in grammar.entries_of(unicode.lower(word)) { entries.push_unique(entry) }
+  }
+
+  entries
+}
+
+fn starts_with_capital(word: Str) -> Bool { word.chars.first() is some(c) and unicode.is_upper(c) }

@@ -1,0 +1,40 @@
+fn small_grammar(rules: Str = "S -> W") -> Grammar {
+  Grammar(rules, "dog etc. l'eau mW élan: W\nBill: Name\nbill: V\nSie sie: W")
+}
+
+fn split_up(sentence: Str) -> Text { split(small_grammar(), sentence).join("/") }
+
+fn entry_counts(sentence: Str) -> List<Int> {
+  grammar = small_grammar()
+  look_up(grammar, split(grammar, sentence)).map(entries => Int(entries.size))
+}
+
+test "words are split at any space, and from the punctuation around them" {
+  expect split_up(" dog\tdog\u{a0}l'eau\n") == "dog/dog/l'eau"
+  expect split_up("¿dog, (cat); «dog» , dog") == "¿/dog/,/(/cat/)/;/«/dog/»/,/dog"
+  expect split_up(each("", " ", "...")) == ""
+}
+
+test "a word that's listed with its punctuation keeps it" {
+  expect split_up("Etc., (etc.) etc.") == "Etc./,/(/etc./)/etc."
+}
+
+test "a mark that ends the sentence is dropped, unless the grammar has it" {
+  expect split_up(each("dog.", "dog ?", "dog?!")) == "dog"
+  expect split_up("dog. dog") == "dog/./dog"
+  expect split(small_grammar(`S -> W "?"`), "dog?") == ["dog", "?"]
+}
+
+test "only the first word may have a capital that isn't listed" {
+  expect entry_counts("Élan Dog") == [1, 0]
+  expect entry_counts("¡Dog") == [0, 1]
+  expect entry_counts("Bill Bill bill") == [2, 1, 1]
+  expect entry_counts("Sie") == [1]
+  expect entry_counts(each("MW", "DOG", "dOg")) == [0]
+}
+
+test "splitting loses nothing but spaces and final marks" (sentence: Text) {
+  joined = split(small_grammar(), sentence).join("")
+  rest = unicode.words(sentence).join("").strip_prefix(joined) else panic("the words changed")
+  expect rest.chars.all(c => c is '.' | '!' | '?')
+}
