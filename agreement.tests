@@ -69,3 +69,13 @@ test "a sentence can be written as prose, and its words are reported as they wer
   expect outcome_of("This dogs see!") is :mistake(mistake)
     and mistake.clashes[0].first.text == "This"
 }
+
+test "a numeral can have an entry of its own, or be quoted by a rule and still be a number" {
+  grammar = Grammar(
+    `S -> Num[num=?n] Unit[num=?n] | "gate" "7"`,
+    "<number>: Num[num=pl]\n1: Num[num=sg]\nmile: Unit[num=sg]\nmiles: Unit[num=pl]",
+  )
+
+  expect grammar.parse(each("1 mile", "2.5 miles.", "7 miles", "Gate 7.")) is :accepted(_)
+  expect grammar.parse(each("1 miles", "2 mile")) is :mistake(_)
+}

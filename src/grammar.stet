@@ -35,6 +35,9 @@ pub data Category {
 // The category of a whole sentence, which is the head of the first rule.
 pub const sentence_category = 0
 
+// In the word list, this stands for every numeral.
+const any_number = "<number>"
+
 pub type Grammar {
   pub readonly categories: List<Category> = [],
   pub readonly rules: List<Rule> = [],
@@ -42,6 +45,7 @@ pub type Grammar {
   category_ids: Map<Text, Size> = Map(),
   rule_ids: Map<RuleKey, Size> = Map(),
   entries: Map<Text, List<Size>> = Map(),
+  number_entries: List<Size> = [],
 }
 
 // Rules that differ only in their variables' names, or the order of their features, have one key.
@@ -74,7 +78,13 @@ pub fn Grammar.new(rules_text: Str, word_list: Str) -> Grammar fails GrammarErro
 
   for listing in listings {
     for word in listing.words {
-      for entry in listing.entries { grammar.add_entry(word, entry) }
+      for entry in listing.entries {
+        if word == any_number {
+          grammar.add_number_entry(entry)
+        } else {
+          grammar.add_entry(word, entry)
+        }
+      }
     }
   }
 
@@ -84,7 +94,23 @@ pub fn Grammar.new(rules_text: Str, word_list: Str) -> Grammar fails GrammarErro
 }
 
 // Returns the rules that are a word's entries.
-pub fn Grammar.entries_of(self, word: Str) -> List<Size> { @entries.get(unicode.nfc(word)) else [] }
+pub fn Grammar.entries_of(self, word: Str) -> List<Size> {
+  listed = @entries.get(unicode.nfc(word)) else []
+  if not is_numeral(word) { return listed }
+
+  // A numeral's own entry replaces the general ones of that category, so that 1 can be singular.
+  categories = listed.map(id => @rules[id].head.category)
+  listed + @number_entries.filter(id => not categories.has(@rules[id].head.category))
+}
+
+const separators = ascii_set(".,")
+
+// Accepts 12, -0.5 and 1,000.5, and doesn't judge which separator is the decimal one.
+fn is_numeral(word: Str) -> Bool {
+  unsigned = word.strip_prefix("-") else word.trim_prefix("+")
+  unsigned.split_in(separators)
+    .all(digits => not digits.is_empty() and digits.bytes.all(b => b.is_digit()))
+}
 
 fn symbol_of(element: notation.Element) -> notation.Symbol {
   match element {
@@ -102,6 +128,11 @@ fn Grammar.declare(edit self, symbol: notation.Symbol) {
 fn Grammar.add_entry(edit self, word: Str, entry: notation.Symbol) {
   id = @add_rule(:entry, entry, [])
   @entries.get_or_insert(unicode.nfc(word), []).push_unique(id)
+}
+
+fn Grammar.add_number_entry(edit self, entry: notation.Symbol) {
+  id = @add_rule(:entry, entry, [])
+  @number_entries.push_unique(id)
 }
 
 // Returns the rule's number. A rule that's repeated is kept once, or it would double its readings.

@@ -38,3 +38,9 @@ test "a grammar with no rules, or with a category that nothing makes, is refused
     message: "no rule or word makes Vrb",
   }
 }
+
+test "<number> gives its entries to every numeral, and to nothing else" {
+  grammar = Grammar("S -> Num", "<number>: Num")
+  expect grammar.entries_of(each("0", "12", "-0.5", "+3", "1,000.5", "9".repeat(40))).size == 1
+  expect grammar.entries_of(each("", "-", "+-1", "5.", ".5", "1..2", "5km", "<number>")).is_empty()
+}
