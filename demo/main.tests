@@ -1,0 +1,27 @@
+import system { FakeLog, FakeStdout }
+
+const expected = """
+  La artista famosa canta.
+    correct
+  El artista famosa canta.
+    "El" has gender=masculine, but "famosa" has gender=feminine
+  Los gato negros duermen.
+    "Los" has number=plural, but "gato" has number=singular
+  El gato y el perro duerme.
+    "El gato y el perro" has number=plural, but "duerme" has number=singular
+  El duerme gato.
+    word 2 doesn't fit (expected: N)
+  El pez duerme.
+    not in the word list: pez
+  convert 8 ounces to ml
+    8 ounces -> ml, as volume
+  convert 2.5 km to kg
+    "km" has measures=length, but "kg" has measures=mass
+  """
+
+test "the demo marks each sentence" {
+  var stdout = FakeStdout.new()
+  code = with Console = edit stdout, Log = FakeLog.new() { main() }
+  expect code == 0
+  expect stdout.out.utf8_lossy() == "{expected}\n"
+}
