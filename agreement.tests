@@ -79,3 +79,25 @@ test "a numeral can have an entry of its own, or be quoted by a rule and still b
   expect grammar.parse(each("1 mile", "2.5 miles.", "7 miles", "Gate 7.")) is :accepted(_)
   expect grammar.parse(each("1 miles", "2 mile")) is :mistake(_)
 }
+
+test "a tree as deep as a very long sentence doesn't overflow the stack" {
+  set_time_limit(120s)
+  grammar = Grammar("S[n=?n] -> S[n=?n] W[n=?n] | W[n=?n]", "a: W[n=1]\nb: W[n=2]")
+  long = "a ".repeat(50_000)
+  expect grammar.parse(long) is :accepted(readings) and "{readings.first()}".count("a") == 50_000
+  expect grammar.parse("b {long}") is :mistake(mistake)
+    and "{mistake}" == `"b" has n=2, but "a" has n=1`
+}
+
+test "an entry can tie two of its features together with a variable" {
+  grammar =
+    Grammar("S -> W[n=?x] Same[a=?x, b=?y] W[n=?y]", "1: W[n=1]\n2: W[n=2]\nis: Same[a=?v, b=?v]")
+  expect grammar.parse(each("1 is 1", "2 is 2")) is :accepted(_)
+  expect grammar.parse("1 is 2") is :mistake(mistake)
+    and "{mistake}" == `"1" has n=1, but "2" has n=2`
+}
+
+test "one word can clash with itself" {
+  expect Grammar("S -> W[a=?x, b=?x]", "w: W[a=1, b=2]").parse("w") is :mistake(mistake)
+    and mistake.clashes.map(clash => (clash.first.start, clash.second.start)) == [(0, 0)]
+}

@@ -26,6 +26,8 @@ pub fn Forest.new(take items: List<Found>, take sentences: List<Size>) -> Forest
 
   // No item is made from itself, since a grammar has no cycles, so its parts are counted first.
   var counts = List<Count>.filled(items.size, 0)
+
+  // allow(slow-guard): it looks at each sentence once, which the search does anyway.
   for id in made_from.postorder(sentences.map(id => Int(id))) {
     counts[id] = total(items[id].ways.map(way => count_way(counts, way)))
   }
