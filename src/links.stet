@@ -105,6 +105,9 @@ pub fn Groups.sources_of(self, link: Link, is_upper: Bool) -> List<Source> {
 }
 
 // A variable that no word or rule gives a value has none.
-pub fn Groups.values(self) -> Values {
-  @group_of.map(row => row.map(group => @sources.get(group).map(sources => sources[0].value)))
+pub fn Groups.values(self) -> Values { @group_of.map(row => row.map(group => @value_of(group))) }
+
+fn Groups.value_of(self, group: Size) -> Size? {
+  sources = try @sources.get(group)
+  sources[0].value
 }
