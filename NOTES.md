@@ -23,3 +23,17 @@
 - A circle of rules that uses up no word is refused unless two rules in a row fix different values,
   as `N[bar=1] -> N[bar=0]` does. A value that arrives through a variable isn't considered.
 - A rule or an entry that's written twice counts once, even if its variables have other names.
+- If several words share the value on one side of a clash, the two closest in the sentence are named.
+  A word is named in preference to a phrase, and a phrase to a rule.
+- If several readings tie for the fewest broken agreements, one is returned, the same one each time.
+- Clashes come in the order of their words. Two words that differ in two features make two clashes.
+- In a reading, a feature that was left out shows the value that it agrees with, if there is one. In
+  a mistake, a word keeps its own values, and a phrase has those that break the least.
+- Unknown words are reported before anything else, and all at once.
+- Case matters, except that a first word whose only capital is its first letter also has the entries
+  of its lower-case form. An accent matches whether it's typed as one character or two.
+- Brackets, double quotes and `. , ; : ! ? … ¿ ¡` are split off a word's ends, unless it's listed with
+  them. They're then words that the grammar has to have. Apostrophes and hyphens are never split off.
+- A numeral is ASCII digits with an optional sign, and single dots or commas between the digits.
+- A word can't contain a space, so a name such as New York needs a rule.
+- A word's entry may use a variable, to say that two of its features are the same.
