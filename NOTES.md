@@ -29,6 +29,8 @@
 - Clashes come in the order of their words. Two words that differ in two features make two clashes.
 - In a reading, a feature that was left out shows the value that it agrees with, if there is one. In
   a mistake, a word keeps its own values, and a phrase has those that break the least.
+- A sentence is stuck at the first word with which it can no longer become a sentence, even with the
+  features ignored. So a rule that can never be finished, such as `A -> W A` alone, makes no word fit.
 - Unknown words are reported before anything else, and all at once.
 - Case matters, except that a first word whose only capital is its first letter also has the entries
   of its lower-case form. An accent matches whether it's typed as one character or two.

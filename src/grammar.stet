@@ -23,8 +23,8 @@ pub fn Rule.still_needs(self, variable: Size, position: Size) -> Bool {
 // An entry of the word list is a rule with no body, which covers one word.
 pub type Origin = line(Int) | entry
 
-// Its rules don't include entries. A quoted word in a rule is a category too, named with its
-// quotes.
+// Its rules don't include entries, or rules that can never be finished. A quoted word in a rule is
+// a category too, named with its quotes.
 pub data Category {
   name: Text,
   features: Set<Text> = Set(),
@@ -90,6 +90,7 @@ pub fn Grammar.new(rules_text: Str, word_list: Str) -> Grammar fails GrammarErro
 
   grammar.refuse_undefined_categories()
   grammar.refuse_cycles()
+  grammar.set_aside_dead_ends()
   grammar
 }
 
@@ -202,4 +203,23 @@ fn Grammar.refuse_cycles(self) {
   path = "{names.join(" -> ")} -> {names[0]}"
   message = "{names[0]} can be made of just itself ({path}), so its readings would never end"
   fail GrammarError { part: :rules, line, message }
+}
+
+// A rule such as Adjs -> Adjs Adj can never be finished unless Adjs can also be made another way.
+// If the parser began it, words that lead to no sentence would seem to fit.
+fn Grammar.set_aside_dead_ends(edit self) {
+  var can_be_made = @categories.map(category => category.has_words)
+  while @rules.first_where(
+    rule => not can_be_made[rule.head.category] and can_finish(rule, can_be_made)
+  ) is some(rule) {
+    can_be_made[rule.head.category] = true
+  }
+
+  for edit category in @categories {
+    category.rules.retain(id => can_finish(@rules[id], can_be_made))
+  }
+}
+
+fn can_finish(rule: Rule, can_be_made: [Bool]) -> Bool {
+  rule.body.all(part => can_be_made[part.category])
 }

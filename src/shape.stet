@@ -31,8 +31,8 @@ pub fn find_stuck(grammar: Grammar, words: [List<Size>]) -> Stuck? {
   parsed = chart.parse<Ignored>(grammar, words, :cheapest, NoContext {})
   if not parsed.sentences.is_empty() { return none }
 
-  position =
-    parsed.items.map(found => found.item.end).max() else panic("a grammar has a first rule")
+  // There are no items if no rule for a sentence can ever be finished.
+  position = parsed.items.map(found => found.item.end).max() else 0
   var awaited = Set<Size>()
   if position == 0 { awaited.add(sentence_category) }
   for found in parsed.items {

@@ -33,3 +33,10 @@ test "a sentence can be empty, or one word of the sentence's own category" {
 test "rules that are a circle once their features are ignored don't make it loop" {
   expect stuck(Grammar("S[bar=1] -> S[bar=0] | W", "w: W"), "w w")?.position == 1
 }
+
+test "a word doesn't fit if it only leads into a rule that can never be finished" {
+  grammar = Grammar("S -> N V | V Adjs\nAdjs -> Adj Adjs", "n: N\nv: V\nadj: Adj")
+  expect stuck(grammar, each("", "v", "v adj")) == Stuck { position: 0, expected: ["N"] }
+  expect stuck(grammar, "n v") is none
+  expect stuck(Grammar("S -> N S", "n: N"), "n n") == Stuck { position: 0, expected: [] }
+}

@@ -2,12 +2,14 @@ import agreement { Grammar }
 import random
 import ./audit
 import ./model
+import ./stuck_model
 import ./worlds { World }
 
 type Seen =
   | cyclic
   | too_many_trees
-  | no_parse
+  | wrong_word
+  | cut_short
   | one_reading
   | several_readings
   | one_clash
@@ -30,11 +32,14 @@ fn compare(seed: u64) -> List<Seen> {
 
 fn compare_sentence(world: World, grammar: Grammar, words: [Text]) -> Seen {
   outcome = grammar.parse_words(words)
-  trees = model.all_trees(world, words, 1000) catch _ { return :too_many_trees }
-  fewest = trees.map(tree => model.fewest_broken(tree)).min() else {
-    expect outcome is :no_parse(_)
-    return :no_parse
+  if stuck_model.find_stuck(world, words) is some(expected) {
+    expect outcome is :no_parse(stuck) and stuck == expected
+    return if expected.position < words.size { :wrong_word } else { :cut_short }
   }
+
+  expect outcome is :accepted(_) | :mistake(_)
+  trees = model.all_trees(world, words, 1000) catch _ { return :too_many_trees }
+  fewest = trees.map(tree => model.fewest_broken(tree)).min() else panic("the models disagree")
 
   if fewest > 0 {
     :mistake(mistake) = outcome else panic("it should be a mistake")

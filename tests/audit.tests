@@ -35,7 +35,7 @@ pub fn expect_sound(world: World, words: [Text], reading: Reading, clashes: [Cla
 fn expect_made_by_grammar(world: World, reading: Reading, node: Node) {
   line = node.line else {
     expect node.end == node.start + 1 and node.children.is_empty()
-    expect world.entries[reading.words[node.start]].any(entry => {
+    expect world.entries_of(reading.words[node.start]).any(entry => {
       entry.category == node.category
         and entry.features.all((name, value) => node.features.get(name) == value)
     })
@@ -87,9 +87,8 @@ fn lower_end(world: World, reading: Reading, id: Size, name: Str) -> End {
   }
 
   value = node.features.get(name) else return :open
-  is_listed = world.entries[reading.words[node.start]].any(
-    entry => entry.category == node.category and entry.features.get(name) == value
-  )
+  is_listed = world.entries_of(reading.words[node.start])
+    .any(entry => entry.category == node.category and entry.features.get(name) == value)
 
   if is_listed { :fixed(id, :word, name, value) } else { :open }
 }

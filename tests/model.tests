@@ -43,7 +43,7 @@ fn Search.trees(edit self, category: Str, start: Int, end: Int) -> List<Tree> {
 fn Search.list_trees(edit self, category: Str, start: Int, end: Int) -> List<Tree> {
   var found = List<Tree>()
   if end == start + 1 {
-    for entry in @world.entries[@words[start]] {
+    for entry in @world.entries_of(@words[start]) {
       if entry.category != category { continue }
       found.push(Tree { outline: "{category}@{start}", costs: [(entry.features, 0)] })
     }

@@ -6,31 +6,54 @@ import random { Rng }
 pub data Symbol { category: Text, features: Map<Text, Text> }
 pub data Rule { head: Symbol, body: List<Symbol> }
 
-// A rule's line is one more than its position.
+// A rule's line is one more than its position. A quoted word in a rule is a part whose category is
+// that word with its quotes.
 pub data World { rules: List<Rule>, entries: Map<Text, List<Symbol>> }
 
 pub const values: List<Text> = ["a", "b", "c"]
 pub const variables: List<Text> = ["?x", "?y"]
 const categories: List<Text> = ["S", "A", "B"]
+const listed_words: List<Text> = ["u", "v", "w"]
+const quoted_words: List<Text> = ["u", "q"]
+
+// Returns what the word list has for a word, and the word itself if a rule quotes it.
+pub fn World.entries_of(self, word: Str) -> List<Symbol> {
+  listed = @entries.get(word) else []
+  is_quoted = @rules.any(rule => rule.body.has(quoted(word)))
+  if is_quoted { listed + [quoted(word)] } else { listed }
+}
+
+pub fn World.words(self) -> List<Text> {
+  Set.of(listed_words + quoted_words).keys().filter(word => not @entries_of(word).is_empty())
+}
+
+fn quoted(word: Str) -> Symbol { Symbol { category: "\"{word}\"", features: Map() } }
 
 pub fn random_world(edit rng: Rng) -> World {
   var world = World { rules: [], entries: Map() }
+  for index in 0..rng.between(2, 5) {
+    head = random_symbol(edit rng, if index == 0 { "S" } else { pick(edit rng, categories) }, 0.8)
+    size = [0, 1, 1, 2, 2, 2, 2, 3, 3][rng.below(9)]
+    rule = Rule { head, body: List.filled_by(size, _ => random_part(edit rng)) }
+    if not world.rules.any(other => essence(other) == essence(rule)) { world.rules.push(rule) }
+  }
+
   for category in categories {
+    // Some categories are made only by rules, but never all of them.
+    has_rule = world.rules.any(rule => rule.head.category == category)
+    if has_rule and category != "B" and rng.chance(0.2) { continue }
     for _ in 0..rng.between(1, 3) {
-      word = pick(edit rng, ["u", "v", "w"])
+      word = pick(edit rng, listed_words)
       world.entries.get_or_insert(word, []).push_unique(random_symbol(edit rng, category, 0.0))
     }
   }
 
-  for index in 0..rng.between(2, 5) {
-    head = random_symbol(edit rng, if index == 0 { "S" } else { pick(edit rng, categories) }, 0.8)
-    size = [0, 1, 1, 2, 2, 2, 2, 3, 3][rng.below(9)]
-    body = List.filled_by(size, _ => random_symbol(edit rng, pick(edit rng, categories), 0.8))
-    rule = Rule { head, body }
-    if not world.rules.any(other => essence(other) == essence(rule)) { world.rules.push(rule) }
-  }
-
   world
+}
+
+fn random_part(edit rng: Rng) -> Symbol {
+  if rng.chance(0.12) { return quoted(pick(edit rng, quoted_words)) }
+  random_symbol(edit rng, pick(edit rng, categories), 0.8)
 }
 
 fn pick(edit rng: Rng, names: [Text]) -> Text { names[rng.below(names.size)] }
@@ -66,10 +89,10 @@ pub fn random_sentence(edit rng: Rng, world: World, most_words: Size) -> List<Te
       expansions -= 1
       stack.extend(rule.body.reversed().map(part => copy part.category))
     } else {
-      fitting = world.entries.filter((_, entries) => entries.any(each => each.category == category))
-      words.push(
-        pick(edit rng, if rng.chance(0.95) { fitting.keys() } else { world.entries.keys() })
-      )
+      known = world.words()
+      fitting = known.filter(word => world.entries_of(word).any(each => each.category == category))
+      should_fit = not fitting.is_empty() and rng.chance(0.95)
+      words.push(pick(edit rng, if should_fit { fitting } else { known }))
     }
   }
 
@@ -97,5 +120,6 @@ pub fn word_list_text(world: World) -> Text {
 }
 
 fn written(symbol: Symbol) -> Text {
+  if symbol.category.starts_with("\"") { return symbol.category }
   "{symbol.category}[{symbol.features.map((name, term) => "{name}={term}").join(", ")}]"
 }
