@@ -97,6 +97,17 @@ test "an entry can tie two of its features together with a variable" {
     and "{mistake}" == `"1" has n=1, but "2" has n=2`
 }
 
+test "a word shows its own entry's variables, and not those of another word's that's like it" {
+  grammar = Grammar("S -> W[n=1] W[n=1] W[n=1]", "a: W[n=?x]\nb: W[n=?y]\nc: W")
+  :accepted(readings) = grammar.parse("a b c") else panic("it wasn't accepted")
+  expect readings.first().nodes[1..].map(node => node.variables.keys().join("")) == ["x", "y", ""]
+}
+
+test "an entry counts once if it's repeated with other names for its variables" {
+  grammar = Grammar("S -> W", "a <number>: W[n=?x] | W[n=?y]\nA: W")
+  expect grammar.parse(each("a", "A", "7")) is :accepted(readings) and readings.count() == 1
+}
+
 test "one word can clash with itself" {
   expect Grammar("S -> W[a=?x, b=?x]", "w: W[a=1, b=2]").parse("w") is :mistake(mistake)
     and mistake.clashes.map(clash => (clash.first.start, clash.second.start)) == [(0, 0)]

@@ -49,7 +49,8 @@ pub type Grammar {
 }
 
 // Rules that differ only in their variables' names, or the order of their features, have one key.
-data RuleKey { is_entry: Bool, head: Symbol, body: List<Symbol> }
+// An entry's key has those names too, since words share an entry and each has to show its own.
+data RuleKey { entry_variables: List<Text?>?, head: Symbol, body: List<Symbol> }
 
 pub fn Grammar.new(rules_text: Str, word_list: Str) -> Grammar fails GrammarError {
   rules = notation.read_rules(rules_text)
@@ -128,12 +129,17 @@ fn Grammar.declare(edit self, symbol: notation.Symbol) {
 
 fn Grammar.add_entry(edit self, word: Str, entry: notation.Symbol) {
   id = @add_rule(:entry, entry, [])
-  @entries.get_or_insert(unicode.nfc(word), []).push_unique(id)
+  push_entry(@rules, edit @entries.get_or_insert(unicode.nfc(word), []), id)
 }
 
 fn Grammar.add_number_entry(edit self, entry: notation.Symbol) {
   id = @add_rule(:entry, entry, [])
-  @number_entries.push_unique(id)
+  push_entry(@rules, edit @number_entries, id)
+}
+
+// Adds to one word's entries, unless it has this one already, whatever its variables are called.
+pub fn push_entry(rules: [Rule], edit entries: List<Size>, id: Size) {
+  if not entries.any(other => rules[other].head == rules[id].head) { entries.push(id) }
 }
 
 // Returns the rule's number. A rule that's repeated is kept once, or it would double its readings.
@@ -147,7 +153,8 @@ fn Grammar.add_rule(
   head = @number_symbol(written_head, edit variables)
   for part in written_body { body.push(@number_symbol(part, edit variables)) }
 
-  id = @rule_ids.get_or_insert(RuleKey { is_entry: origin is :entry, head, body }, @rules.size)
+  entry_variables = if origin is :entry { some(variables) } else { none }
+  id = @rule_ids.get_or_insert(RuleKey { entry_variables, head, body }, @rules.size)
   if id < @rules.size { return id }
 
   edit category = @categories[head.category]

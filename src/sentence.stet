@@ -1,7 +1,7 @@
 // Splits a sentence as a person would write it into words, and looks those up.
 
 import unicode
-import ./grammar { Grammar }
+import ./grammar { Grammar, push_entry }
 
 const opening_marks: List<Text> = ["(", "[", "\"", "“", "„", "«", "¿", "¡"]
 const closing_marks: List<Text> = [".", ",", ";", ":", "!", "?", "…", ")", "]", "\"", "”", "“", "»"]
@@ -51,7 +51,9 @@ fn entries_at(grammar: Grammar, word: Str, is_first: Bool) -> List<Size> {
   if is_first
       and word.chars.list().count(c => unicode.is_upper(c)) == 1
       and starts_with_capital(word) {
-    for entry in grammar.entries_of(unicode.lower(word)) { entries.push_unique(entry) }
+    for entry in grammar.entries_of(unicode.lower(word)) {
+      push_entry(grammar.rules, edit entries, entry)
+    }
   }
 
   entries

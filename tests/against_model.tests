@@ -43,7 +43,7 @@ fn compare_sentence(world: World, grammar: Grammar, words: [Text]) -> Seen {
 
   if fewest > 0 {
     :mistake(mistake) = outcome else panic("it should be a mistake")
-    audit.expect_sound(world, words, mistake.reading, mistake.clashes)
+    _ = audit.expect_sound(world, words, mistake.reading, mistake.clashes)
 
     // The audit shows that this number is real. It can beat the model's only by using a rule inside
     // itself for the same words, which the model doesn't try.
@@ -52,12 +52,21 @@ fn compare_sentence(world: World, grammar: Grammar, words: [Text]) -> Seen {
   }
 
   :accepted(readings) = outcome else panic("it should be accepted")
-  consistent = trees.filter(tree => model.fewest_broken(tree) == 0).map(tree => copy tree.outline)
+  consistent = trees.filter(tree => model.fewest_broken(tree) == 0)
   found = readings.first_items(consistent.size + 1)
   expect readings.count() == consistent.size
-  expect found.map(reading => audit.outline(reading, reading.root())).sorted()
-    == consistent.sorted()
-  for reading in found { audit.expect_sound(world, words, reading, []) }
+  outlines = found.map(reading => audit.outline(reading, reading.root()))
+  expect outlines.sorted() == consistent.map(tree => copy tree.outline).sorted()
+
+  // Readings that differ only in their words' entries have the same outline.
+  var shown = Set<(Text, List<Text>)>()
+  for at, reading in found {
+    for entries in audit.expect_sound(world, words, reading, []) {
+      shown.add((outlines[at], entries))
+    }
+  }
+
+  expect consistent.all(tree => shown.has((tree.outline, tree.entries)))
   if found.size == 1 { :one_reading } else { :several_readings }
 }
 

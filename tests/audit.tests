@@ -2,7 +2,7 @@
 // can see.
 
 import agreement { Cause, Clash, Node, Reading, Side }
-import ./worlds { World }
+import ./worlds { Rule, World }
 
 pub fn outline(reading: Reading, node: Node) -> Text {
   line = node.line else return "{node.category}@{node.start}"
@@ -15,41 +15,66 @@ type End = variable(Size, Text) | fixed(Size, Cause, Text, Text) | open
 data Agreement { upper: End, lower: End, is_broken: Bool }
 
 // Expects a real tree of these words, in which just the agreements that the clashes name are
-// broken.
-pub fn expect_sound(world: World, words: [Text], reading: Reading, clashes: [Clash]) {
+// broken. A reading doesn't say which entry each word has, so this returns every choice of entries
+// that bears it out.
+pub fn expect_sound(
+  world: World,
+  words: [Text],
+  reading: Reading,
+  clashes: [Clash],
+) -> List<List<Text>> {
   root = reading.root()
   expect reading.words == words
     and root.category == "S"
     and root.start == 0
     and root.end == words.size
-  for node in reading.nodes { expect_made_by_grammar(world, reading, node) }
-
-  all = agreements(world, reading)
-  broken = all.filter(each => each.is_broken)
-  expect broken.size == clashes.size
   expect clashes.all(clash => clash.first.value != clash.second.value)
-  expect clashes.all(clash => broken.any(each => explains(reading, all, clash, each)))
-  expect broken.all(each => clashes.any(clash => explains(reading, all, clash, each)))
+
+  // Each choice has a rule for every node.
+  var choices: List<List<Rule>> = [[]]
+  for node in reading.nodes {
+    rules = rules_behind(world, reading, node)
+    expect not rules.is_empty()
+    choices = choices.flat_map(so_far => rules.map(rule => so_far + [rule]))
+  }
+
+  expect choices.map(rules => fault_in(reading, rules, clashes)).has(none)
+  choices
+    .filter(rules => fault_in(reading, rules, clashes) is none)
+    .map(rules => entries_in(reading, rules))
 }
 
-fn expect_made_by_grammar(world: World, reading: Reading, node: Node) {
+fn entries_in(reading: Reading, rules: [Rule]) -> List<Text> {
+  var entries = List.filled(reading.words.size, Text(""))
+  for id, node in reading.nodes {
+    if node.line is none { entries[node.start] = worlds.written(rules[id].head) }
+  }
+
+  entries
+}
+
+// Returns the node's rule, or those of its word's entries that could have made it.
+fn rules_behind(world: World, reading: Reading, node: Node) -> List<Rule> {
   line = node.line else {
     expect node.end == node.start + 1 and node.children.is_empty()
-    expect world.entries_of(reading.words[node.start]).any(entry => {
-      entry.category == node.category
-        and entry.features.all((name, value) => node.features.get(name) == value)
-    })
-
-    return
+    entries = world.entries_of(reading.words[node.start])
+    return entries.map(entry => worlds.as_rule(entry)).filter(rule => has_head(node, rule))
   }
 
   rule = world.rules[line - 1]
   children = node.children.map(id => copy reading.nodes[id])
-  expect node.category == rule.head.category
+  expect has_head(node, rule)
   expect children.map(child => child.category) == rule.body.map(part => part.category)
   expect [node.start] + children.map(child => child.end)
     == children.map(child => child.start) + [node.end]
-  expect rule.head.features.all((name, term) => node.features.get(name) == value_of(node, term))
+  [rule]
+}
+
+fn has_head(node: Node, rule: Rule) -> Bool {
+  terms = ([rule.head] + rule.body).flat_map(symbol => symbol.features.values())
+  node.category == rule.head.category
+    and rule.head.features.all((name, term) => node.features.get(name) == value_of(node, term))
+    and node.variables.all((name, _) => terms.has("?{name}"))
 }
 
 fn value_of(node: Node, term: Str) -> Text? {
@@ -57,15 +82,34 @@ fn value_of(node: Node, term: Str) -> Text? {
   copy node.variables.get(variable)
 }
 
-fn agreements(world: World, reading: Reading) -> List<Agreement> {
+fn fault_in(reading: Reading, rules: [Rule], clashes: [Clash]) -> Text? {
+  all = agreements(reading, rules)
+  broken = all.filter(each => each.is_broken)
+  if broken.size != clashes.size { return "{broken.size} agreements are broken in {reading}" }
+  for clash in clashes {
+    if not broken.any(each => explains(reading, all, clash, each)) {
+      return "{clash} is wrong in {reading}"
+    }
+  }
+
+  for each in broken {
+    if not clashes.any(clash => explains(reading, all, clash, each)) {
+      return "a clash is missing in {reading}"
+    }
+  }
+
+  none
+}
+
+fn agreements(reading: Reading, rules: [Rule]) -> List<Agreement> {
   var found = List<Agreement>()
   for id, node in reading.nodes {
     line = node.line else continue
     for at, child in node.children {
-      for name, term in world.rules[line - 1].body[at].features {
+      for name, term in rules[id].body[at].features {
         found.push(Agreement {
           upper: end_of(id, :rule(line), name, term),
-          lower: lower_end(world, reading, child, name),
+          lower: lower_end(reading, rules, child, name),
           is_broken: reading.nodes[child].features.get(name) != value_of(node, term),
         })
       }
@@ -79,18 +123,9 @@ fn end_of(id: Size, cause: Cause, name: Str, term: Str) -> End {
   if term.starts_with("?") { :variable(id, term) } else { :fixed(id, cause, name, term) }
 }
 
-fn lower_end(world: World, reading: Reading, id: Size, name: Str) -> End {
-  node = reading.nodes[id]
-  if node.line is some(line) {
-    term = world.rules[line - 1].head.features.get(name) else return :open
-    return end_of(id, :phrase(line), name, term)
-  }
-
-  value = node.features.get(name) else return :open
-  is_listed = world.entries_of(reading.words[node.start])
-    .any(entry => entry.category == node.category and entry.features.get(name) == value)
-
-  if is_listed { :fixed(id, :word, name, value) } else { :open }
+fn lower_end(reading: Reading, rules: [Rule], id: Size, name: Str) -> End {
+  term = rules[id].head.features.get(name) else return :open
+  end_of(id, if reading.nodes[id].line is some(line) { :phrase(line) } else { :word }, name, term)
 }
 
 // Says whether the clash has a side at each end of the broken agreement.

@@ -3,9 +3,10 @@
 
 import ./worlds { Rule, Symbol, World }
 
-// The outline says which rules were used where. For each set of features that the tree's head can
-// have, `costs` has the fewest agreements that must break below it.
-pub data Tree { outline: Text, costs: List<(Map<Text, Text>, Int)> }
+// The outline says which rules were used where, and there's an entry for each word. For each set of
+// features that the tree's head can have, `costs` has the fewest agreements that must break below
+// it.
+pub data Tree { outline: Text, entries: List<Text>, costs: List<(Map<Text, Text>, Int)> }
 
 pub fn fewest_broken(tree: Tree) -> Int {
   tree.costs.map(((_, cost)) => cost).min() else panic("no values")
@@ -45,7 +46,8 @@ fn Search.list_trees(edit self, category: Str, start: Int, end: Int) -> List<Tre
   if end == start + 1 {
     for entry in @world.entries_of(@words[start]) {
       if entry.category != category { continue }
-      found.push(Tree { outline: "{category}@{start}", costs: [(entry.features, 0)] })
+      costs = costs_of(worlds.as_rule(entry), [])
+      found.push(Tree { outline: "{category}@{start}", entries: [worlds.written(entry)], costs })
     }
   }
 
@@ -55,7 +57,8 @@ fn Search.list_trees(edit self, category: Str, start: Int, end: Int) -> List<Tre
     @path.push((index, start, end))
     for children in @rows(rule.body, start, end) {
       outline = "{index + 1}({children.map(child => child.outline).join(" ")})"
-      found.push(Tree { outline, costs: costs_of(rule, children) })
+      entries = children.flat_map(child => child.entries)
+      found.push(Tree { outline, entries, costs: costs_of(rule, children) })
     }
 
     _ = @path.pop()

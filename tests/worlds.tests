@@ -27,6 +27,9 @@ pub fn World.words(self) -> List<Text> {
   Set.of(listed_words + quoted_words).keys().filter(word => not @entries_of(word).is_empty())
 }
 
+// An entry is like a rule with no parts, except that it covers a word.
+pub fn as_rule(entry: Symbol) -> Rule { Rule { head: entry, body: [] } }
+
 fn quoted(word: Str) -> Symbol { Symbol { category: "\"{word}\"", features: Map() } }
 
 pub fn random_world(edit rng: Rng) -> World {
@@ -43,8 +46,11 @@ pub fn random_world(edit rng: Rng) -> World {
     has_rule = world.rules.any(rule => rule.head.category == category)
     if has_rule and category != "B" and rng.chance(0.2) { continue }
     for _ in 0..rng.between(1, 3) {
-      word = pick(edit rng, listed_words)
-      world.entries.get_or_insert(word, []).push_unique(random_symbol(edit rng, category, 0.0))
+      entry = random_symbol(edit rng, category, if rng.chance(0.25) { 0.85 } else { 0.0 })
+      edit listed = world.entries.get_or_insert(pick(edit rng, listed_words), [])
+      if not listed.any(other => essence(as_rule(other)) == essence(as_rule(entry))) {
+        listed.push(entry)
+      }
     }
   }
 
@@ -119,7 +125,7 @@ pub fn word_list_text(world: World) -> Text {
     .join("")
 }
 
-fn written(symbol: Symbol) -> Text {
+pub fn written(symbol: Symbol) -> Text {
   if symbol.category.starts_with("\"") { return symbol.category }
   "{symbol.category}[{symbol.features.map((name, term) => "{name}={term}").join(", ")}]"
 }
