@@ -9,8 +9,9 @@ pub fn outline(reading: Reading, node: Node) -> Text {
   "{line}({node.children.map(child => outline(reading, reading.nodes[child])).join(" ")})"
 }
 
-// One end of an agreement is a variable in a node's rule, or a value that a word or a rule fixes.
-type End = variable(Size, Text) | fixed(Size, Cause, Text, Text) | open
+// One end of an agreement is a variable in a node's rule, a feature that the rule's head leaves
+// out, or a value that a word or a rule fixes.
+type End = variable(Size, Text) | left_out(Size, Text) | fixed(Size, Cause, Text, Text)
 
 data Agreement { upper: End, lower: End, is_broken: Bool }
 
@@ -28,7 +29,8 @@ pub fn expect_sound(
     and root.category == "S"
     and root.start == 0
     and root.end == words.size
-  expect clashes.all(clash => clash.first.value != clash.second.value)
+  expect clashes.all(clash => clash.first.value != clash.second.value and is_in_order(clash))
+  expect clashes.map(clash => (clash.first.start, clash.second.start)).is_sorted()
 
   // Each choice has a rule for every node.
   var choices: List<List<Rule>> = [[]]
@@ -38,10 +40,21 @@ pub fn expect_sound(
     choices = choices.flat_map(so_far => rules.map(rule => so_far + [rule]))
   }
 
-  expect choices.map(rules => fault_in(reading, rules, clashes)).has(none)
-  choices
-    .filter(rules => fault_in(reading, rules, clashes) is none)
-    .map(rules => entries_in(reading, rules))
+  faults = choices.map(rules => fault_in(reading, rules, clashes))
+  expect faults.has(none)
+  sound = List.filled_by(choices.size, at => at).filter(at => faults[at] is none)
+  sound.map(at => entries_in(reading, choices[at]))
+}
+
+// The earlier side is first, unless just one of them is what a rule needs, which is last.
+fn is_in_order(clash: Clash) -> Bool {
+  is_first_a_rule = clash.first.cause is :rule(_)
+  is_second_a_rule = clash.second.cause is :rule(_)
+  if is_first_a_rule == is_second_a_rule {
+    clash.first.start <= clash.second.start
+  } else {
+    is_second_a_rule
+  }
 }
 
 fn entries_in(reading: Reading, rules: [Rule]) -> List<Text> {
@@ -86,19 +99,34 @@ fn fault_in(reading: Reading, rules: [Rule], clashes: [Clash]) -> Text? {
   all = agreements(reading, rules)
   broken = all.filter(each => each.is_broken)
   if broken.size != clashes.size { return "{broken.size} agreements are broken in {reading}" }
-  for clash in clashes {
-    if not broken.any(each => explains(reading, all, clash, each)) {
-      return "{clash} is wrong in {reading}"
-    }
+  if not pair_off(broken.map(each => best_pairs(reading, all, each)), clashes) {
+    return "the clashes in {reading} aren't {clashes}"
   }
 
-  for each in broken {
-    if not clashes.any(clash => explains(reading, all, clash, each)) {
-      return "a clash is missing in {reading}"
+  // A node shows a value just where a word or a rule gives it one.
+  for id, node in reading.nodes {
+    for name in worlds.features {
+      given = values_given(reading, all, lower_end(reading, rules, id, name))
+      if given != shown(node.features, name) { return "node {id}'s {name} is wrong in {reading}" }
+    }
+
+    for variable in worlds.variables {
+      given = values_given(reading, all, :variable(id, variable))
+      if given != shown(node.variables, variable.trim_prefix("?")) {
+        return "node {id}'s {variable} is wrong in {reading}"
+      }
     }
   }
 
   none
+}
+
+fn shown(values: Map<Text, Text>, name: Str) -> Set<Text> {
+  if values.get(name) is some(value) { Set.of([value]) } else { Set() }
+}
+
+fn values_given(reading: Reading, all: [Agreement], end: End) -> Set<Text> {
+  Set.of(sources(reading, all, end).map(side => copy side.value))
 }
 
 fn agreements(reading: Reading, rules: [Rule]) -> List<Agreement> {
@@ -124,45 +152,65 @@ fn end_of(id: Size, cause: Cause, name: Str, term: Str) -> End {
 }
 
 fn lower_end(reading: Reading, rules: [Rule], id: Size, name: Str) -> End {
-  term = rules[id].head.features.get(name) else return :open
+  term = rules[id].head.features.get(name) else return :left_out(id, name)
   end_of(id, if reading.nodes[id].line is some(line) { :phrase(line) } else { :word }, name, term)
 }
 
-// Says whether the clash has a side at each end of the broken agreement.
-fn explains(reading: Reading, all: [Agreement], clash: Clash, broken: Agreement) -> Bool {
-  above = reachable(all, broken.upper)
-  below = reachable(all, broken.lower)
-  (names_one(reading, clash.first, above) and names_one(reading, clash.second, below))
-    or (names_one(reading, clash.first, below) and names_one(reading, clash.second, above))
-}
-
-// Follows the agreements that hold, through variables.
-fn reachable(all: [Agreement], start: End) -> Set<End> {
-  var seen = Set.of([start])
-  for _ in all {
-    for each in all {
-      if each.is_broken { continue }
-      if each.upper is :variable(_, _) and seen.has(each.upper) { seen.add(each.lower) }
-      if each.lower is :variable(_, _) and seen.has(each.lower) { seen.add(each.upper) }
-    }
+// Says whether each broken agreement can be given a clash of its own, from among its best pairs.
+fn pair_off(best: [List<(Side, Side)>], clashes: [Clash]) -> Bool {
+  clash = clashes.first() else return true
+  for at, pairs in best {
+    fits = pairs.has((clash.first, clash.second)) or pairs.has((clash.second, clash.first))
+    if fits and pair_off(best[..at] + best[at + 1..], clashes[1..]) { return true }
   }
 
-  seen
+  false
 }
 
-fn names_one(reading: Reading, side: Side, ends: Set<End>) -> Bool {
-  ends.any(end => {
-    :fixed(id, cause, feature, value) = end else return false
+// Returns the pairs that may be named for a broken agreement: a source from each of its ends, of
+// the clearest kind that the end has, and no farther apart than any other such pair.
+fn best_pairs(reading: Reading, all: [Agreement], broken: Agreement) -> List<(Side, Side)> {
+  above = clearest(sources(reading, all, broken.upper))
+  below = clearest(sources(reading, all, broken.lower))
+  pairs = above.flat_map(upper => below.map(lower => (copy upper, copy lower)))
+  pairs.filter(pair => pairs.all(other => distance(pair) <= distance(other)))
+}
+
+fn clearest(sides: [Side]) -> List<Side> {
+  words = sides.filter(side => side.cause is :word)
+  phrases = sides.filter(side => side.cause is :phrase(_))
+  if not words.is_empty() { words } else if not phrases.is_empty() { phrases } else { sides }
+}
+
+// Counts the words between two sides. It's -1 if they share a word.
+fn distance(pair: (Side, Side)) -> Int {
+  (a, b) = pair
+  if a.end <= b.start { return b.start - a.end }
+  if b.end <= a.start { return a.start - b.end }
+  if a.start == a.end or b.start == b.end { 0 } else { -1 }
+}
+
+// Returns the words and rules that give an end its value.
+fn sources(reading: Reading, all: [Agreement], start: End) -> List<Side> {
+  reachable(all, start).filter_map(end => {
+    :fixed(id, cause, feature, value) = end else return none
     node = reading.nodes[id]
     text = reading.text_of(node)
-    side == Side {
-      cause,
-      text,
-      start: node.start,
-      end: node.end,
-      category: node.category,
-      feature,
-      value,
-    }
+    Side { cause, text, start: node.start, end: node.end, category: node.category, feature, value }
   })
+}
+
+// Follows the agreements that hold, as far as the ends that have values of their own.
+fn reachable(all: [Agreement], start: End) -> Set<End> {
+  var seen = Set.of([start])
+  loop {
+    known = seen.size
+    for each in all {
+      if each.is_broken { continue }
+      if each.upper is not :fixed(_, _, _, _) and seen.has(each.upper) { seen.add(each.lower) }
+      if each.lower is not :fixed(_, _, _, _) and seen.has(each.lower) { seen.add(each.upper) }
+    }
+
+    if seen.size == known { return seen }
+  }
 }

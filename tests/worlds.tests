@@ -10,6 +10,7 @@ pub data Rule { head: Symbol, body: List<Symbol> }
 // that word with its quotes.
 pub data World { rules: List<Rule>, entries: Map<Text, List<Symbol>> }
 
+pub const features: List<Text> = ["f", "g"]
 pub const values: List<Text> = ["a", "b", "c"]
 pub const variables: List<Text> = ["?x", "?y"]
 const categories: List<Text> = ["S", "A", "B"]
@@ -65,19 +66,19 @@ fn random_part(edit rng: Rng) -> Symbol {
 fn pick(edit rng: Rng, names: [Text]) -> Text { names[rng.below(names.size)] }
 
 fn random_symbol(edit rng: Rng, category: Str, variable_share: F64) -> Symbol {
-  var features = Map<Text, Text>()
-  for name in ["f", "g"] {
+  var terms = Map<Text, Text>()
+  for name in features {
     if rng.chance(0.25) { continue }
-    features[name] = pick(edit rng, if rng.chance(variable_share) { variables } else { values })
+    terms[name] = pick(edit rng, if rng.chance(variable_share) { variables } else { values })
   }
 
-  Symbol { category, features }
+  Symbol { category, features: terms }
 }
 
 // Returns a text that's the same for rules that mean the same, since a repeated rule counts once.
 fn essence(rule: Rule) -> Text {
   symbols = [rule.head] + rule.body
-  terms = symbols.flat_map(symbol => ["f", "g"].map(name => copy symbol.features.get(name) else ""))
+  terms = symbols.flat_map(symbol => features.map(name => copy symbol.features.get(name) else ""))
   named = terms.map(term => {
     if not term.starts_with("?") { return copy term }
     if terms.count(other => other == term) == 1 { "" } else { "?{terms.find(term) else 0}" }
