@@ -1,6 +1,7 @@
-import agreement { Grammar }
+import agreement { Grammar, Readings }
 import random
 import ./audit
+import ./cost_model
 import ./model
 import ./stuck_model
 import ./worlds { World }
@@ -37,21 +38,28 @@ fn compare_sentence(world: World, grammar: Grammar, words: [Text]) -> Seen {
     return if expected.position < words.size { :wrong_word } else { :cut_short }
   }
 
-  expect outcome is :accepted(_) | :mistake(_)
-  trees = model.all_trees(world, words, 1000) catch _ { return :too_many_trees }
-  fewest = trees.map(tree => model.fewest_broken(tree)).min() else panic("the models disagree")
-
+  fewest = cost_model.fewest_broken(world, words) else panic("the models disagree")
   if fewest > 0 {
     :mistake(mistake) = outcome else panic("it should be a mistake")
     _ = audit.expect_sound(world, words, mistake.reading, mistake.clashes)
-
-    // The audit shows that this number is real. It can beat the model's only by using a rule inside
-    // itself for the same words, which the model doesn't try.
-    expect 1 <= mistake.clashes.size <= fewest
+    expect mistake.clashes.size == fewest
     return if fewest == 1 { :one_clash } else { :several_clashes }
   }
 
   :accepted(readings) = outcome else panic("it should be accepted")
+  compare_readings(world, words, readings)
+}
+
+fn compare_readings(world: World, words: [Text], readings: Readings) -> Seen {
+  trees = model.all_trees(world, words, 1000) catch _ {
+    last = readings.get((readings.count() else Int.max_value()) - 1) else panic("it has no reading")
+    for reading in readings.first_items(3) + [last] {
+      _ = audit.expect_sound(world, words, reading, [])
+    }
+
+    return :too_many_trees
+  }
+
   consistent = trees.filter(tree => model.fewest_broken(tree) == 0)
   found = readings.first_items(consistent.size + 1)
   expect readings.count() == consistent.size
@@ -83,5 +91,5 @@ test "it agrees with the model on a fixed run of grammars, which has every kind 
   }
 
   expect Seen.all.all(kind => seen[kind] >= 100)
-  expect seen[:too_many_trees] < seen.values().sum() / 10
+  expect seen[:too_many_trees] < seen.values().sum() / 25
 }
