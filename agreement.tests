@@ -108,6 +108,15 @@ test "an entry counts once if it's repeated with other names for its variables" 
   expect grammar.parse(each("a", "A", "7")) is :accepted(readings) and readings.count() == 1
 }
 
+test "a part that's empty only with the wrong value gives one reading, or a mistake" {
+  grammar = Grammar(
+    "S -> Det[num=sg] S | W\nDet[num=pl] -> ()",
+    "w: W\nthis: Det[num=sg]\nthese: Det[num=pl]",
+  )
+  expect grammar.parse(each("w", "this this w")) is :accepted(readings) and readings.count() == 1
+  expect grammar.parse("these w") is :mistake(mistake) and mistake.clashes.size == 1
+}
+
 test "one word can clash with itself" {
   expect Grammar("S -> W[a=?x, b=?x]", "w: W[a=1, b=2]").parse("w") is :mistake(mistake)
     and mistake.clashes.map(clash => (clash.first.start, clash.second.start)) == [(0, 0)]

@@ -25,3 +25,12 @@ test "recursion that uses up a word or changes a value is allowed" {
   rules = each("S -> S W | W S | S S | W", "S -> E S W | ()\nE -> ()", "S[bar=1] -> S[bar=0] | W")
   expect Grammar(rules, "w: W").rules.size > 0
 }
+
+test "a part isn't taken for empty if it needs a value that no empty phrase has" {
+  rules = each(
+    "S -> Det[num=sg] S | W\nDet[num=pl] -> ()",
+    "S -> E S | W\nE -> Det[num=sg]\nDet[num=pl] -> ()",
+  )
+  expect Grammar(rules, "w: W\nthis: Det[num=sg]") succeeds
+  expect Grammar(rules.replace("num=sg", "num=pl"), "w: W") fails GrammarError { line: 1, .. }
+}

@@ -21,6 +21,7 @@ fn compare(seed: u64) -> List<Seen> {
   var rng = random.new(seed)
   world = worlds.random_world(edit rng)
   grammar = Grammar(worlds.rules_text(world), worlds.word_list_text(world)) catch e {
+    // circles.tests checks that a refusal is deserved.
     expect e.message.contains("can be made of just itself")
     return [:cyclic]
   }

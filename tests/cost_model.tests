@@ -4,7 +4,7 @@
 import ./worlds { Rule, Symbol, World }
 
 // A phrase's category, and its value for each feature, which is none if it leaves that out.
-data Phrase { category: Text, values: List<Text?> }
+pub data Phrase { category: Text, values: List<Text?> }
 
 // For each start, the fewest agreements that break inside each phrase, by the phrase and its end.
 type Costs = List<Map<(Phrase, Int), Int>>
@@ -31,9 +31,9 @@ pub fn fewest_broken(world: World, words: [Text]) -> Int? {
 }
 
 // A rule with a value in place of each variable.
-data Instance { head: Phrase, body: List<Phrase> }
+pub data Instance { head: Phrase, body: List<Phrase> }
 
-fn instances(rule: Rule) -> List<Instance> {
+pub fn instances(rule: Rule) -> List<Instance> {
   var found = Set<Instance>()
   for x in worlds.values {
     for y in worlds.values {
@@ -82,7 +82,7 @@ fn extended(costs: Costs, by_end: Map<Int, Int>, part: Phrase) -> Map<Int, Int> 
   next
 }
 
-fn differences(part: Phrase, phrase: Phrase) -> Int {
+pub fn differences(part: Phrase, phrase: Phrase) -> Int {
   var count = 0
   for slot, value in part.values {
     if value is some(wanted) and phrase.values[slot] is some(given) and wanted != given {

@@ -33,12 +33,14 @@ pub fn as_rule(entry: Symbol) -> Rule { Rule { head: entry, body: [] } }
 
 fn quoted(word: Str) -> Symbol { Symbol { category: "\"{word}\"", features: Map() } }
 
-pub fn random_world(edit rng: Rng) -> World {
+// About this share of the features in its rules have variables, and the rest have values.
+pub fn random_world(edit rng: Rng, variable_share: F64 = 0.8) -> World {
   var world = World { rules: [], entries: Map() }
   for index in 0..rng.between(2, 5) {
-    head = random_symbol(edit rng, if index == 0 { "S" } else { pick(edit rng, categories) }, 0.8)
+    category: Text = if index == 0 { "S" } else { pick(edit rng, categories) }
+    head = random_symbol(edit rng, category, variable_share)
     size = [0, 1, 1, 2, 2, 2, 2, 3, 3][rng.below(9)]
-    rule = Rule { head, body: List.filled_by(size, _ => random_part(edit rng)) }
+    rule = Rule { head, body: List.filled_by(size, _ => random_part(edit rng, variable_share)) }
     if not world.rules.any(other => essence(other) == essence(rule)) { world.rules.push(rule) }
   }
 
@@ -58,9 +60,9 @@ pub fn random_world(edit rng: Rng) -> World {
   world
 }
 
-fn random_part(edit rng: Rng) -> Symbol {
+fn random_part(edit rng: Rng, variable_share: F64) -> Symbol {
   if rng.chance(0.12) { return quoted(pick(edit rng, quoted_words)) }
-  random_symbol(edit rng, pick(edit rng, categories), 0.8)
+  random_symbol(edit rng, pick(edit rng, categories), variable_share)
 }
 
 fn pick(edit rng: Rng, names: [Text]) -> Text { names[rng.below(names.size)] }

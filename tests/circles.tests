@@ -1,0 +1,100 @@
+// Compares the grammars that are refused as circular with a model, which gives each variable every
+// value in turn and looks for a rule that can be used inside itself for the same words.
+
+import agreement { Grammar }
+import random
+import ./cost_model { Instance, Phrase }
+import ./worlds { Rule, Symbol, World }
+
+fn lines_in_circles(rules: [Rule]) -> List<Int> {
+  all = rules.flat_map(rule => cost_model.instances(rule))
+  empty = empty_phrases(all)
+  List.filled_by(rules.size, at => at + 1).filter(line => {
+    cost_model.instances(rules[line - 1]).any(rule => used_inside(all, empty, rule).has(rule))
+  })
+}
+
+fn fits(part: Phrase, phrase: Phrase) -> Bool {
+  part.category == phrase.category and cost_model.differences(part, phrase) == 0
+}
+
+fn are_all_empty(parts: [Phrase], empty: Set<Phrase>) -> Bool {
+  parts.all(part => empty.any(phrase => fits(part, phrase)))
+}
+
+fn empty_phrases(all: [Instance]) -> Set<Phrase> {
+  var empty = Set<Phrase>()
+  while all.first_where(rule => not empty.has(rule.head) and are_all_empty(rule.body, empty))
+      is some(rule) {
+    empty.add(rule.head)
+  }
+
+  empty
+}
+
+// Returns the rules that can be used at any depth inside this one, for all of its words.
+fn used_inside(all: [Instance], empty: Set<Phrase>, outermost: Instance) -> Set<Instance> {
+  var found = Set<Instance>(), stack: List<Instance> = [outermost]
+  while stack.pop() is some(outer) {
+    for at, part in outer.body {
+      if not are_all_empty(outer.body[..at] + outer.body[at + 1..], empty) { continue }
+      for inner in all {
+        if fits(part, inner.head) and found.add(inner) { stack.push(inner) }
+      }
+    }
+  }
+
+  found
+}
+
+// The package doesn't consider values that arrive through variables.
+fn without_variables(rule: Rule) -> Rule {
+  Rule { head: fixed_only(rule.head), body: rule.body.map(part => fixed_only(part)) }
+}
+
+fn fixed_only(symbol: Symbol) -> Symbol {
+  Symbol { ..symbol, features: symbol.features.filter((_, term) => not term.starts_with("?")) }
+}
+
+fn without_features(rule: Rule) -> Rule {
+  Rule { head: bare(rule.head), body: rule.body.map(part => bare(part)) }
+}
+
+fn bare(symbol: Symbol) -> Symbol { Symbol { ..symbol, features: Map() } }
+
+type Seen = no_circle | broken_by_values | broken_only_by_variables | circular
+
+fn compare(world: World) -> Seen {
+  is_circular = not lines_in_circles(world.rules).is_empty()
+  to_refuse = lines_in_circles(world.rules.map(rule => without_variables(rule)))
+  _ = Grammar(worlds.rules_text(world), worlds.word_list_text(world)) catch e {
+    expect e.part == :rules and to_refuse.has(e.line)
+    expect e.message.starts_with(
+      "{world.rules[e.line - 1].head.category} can be made of just itself"
+    )
+    return if is_circular { :circular } else { :broken_only_by_variables }
+  }
+
+  expect not is_circular and to_refuse.is_empty()
+  if lines_in_circles(world.rules.map(rule => without_features(rule))).is_empty() {
+    :no_circle
+  } else {
+    :broken_by_values
+  }
+}
+
+// Half of the grammars have mostly fixed values in their rules, since those are what break a
+// circle.
+fn compare_random(seed: u64) -> Seen {
+  var rng = random.new(seed)
+  compare(worlds.random_world(edit rng, variable_share: if seed % 2 == 0 { 0.8 } else { 0.3 }))
+}
+
+test "any small grammar is refused just if it has a circle" (seed: u64) { _ = compare_random(seed) }
+
+test "a fixed run of grammars is refused just where it has circles, and has every kind of them" {
+  set_time_limit(120s)
+  var seen = Map<Seen, Int>()
+  for seed in 0..6000 { seen.increment(compare_random(u64(seed))) }
+  expect Seen.all.all(kind => seen[kind] >= 20)
+}
