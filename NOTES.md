@@ -35,8 +35,9 @@
 - Unknown words are reported before anything else, and all at once.
 - Case matters, except that a first word whose only capital is its first letter also has the entries
   of its lower-case form. An accent matches whether it's typed as one character or two.
-- Brackets, double quotes and `. , ; : ! ? … ¿ ¡` are split off a word's ends, unless it's listed with
-  them. They're then words that the grammar has to have. Apostrophes and hyphens are never split off.
+- `( [ " “ „ « ¿ ¡` are split off a word's front and `. , ; : ! ? … ) ] " ” “ »` off its end, apart from
+  those that it's listed with. They're then words that the grammar has to have. Apostrophes and hyphens
+  are never split off.
 - A numeral is ASCII digits with an optional sign, and single dots or commas between the digits.
 - A word can't contain a space, so a name such as New York needs a rule.
 - A word's entry may use a variable, to say that two of its features are the same.

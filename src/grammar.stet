@@ -42,6 +42,7 @@ pub type Grammar {
   pub readonly categories: List<Category> = [],
   pub readonly rules: List<Rule> = [],
   pub readonly values: Set<Text> = Set(),
+  pub readonly longest_word: Size = 0,  // In bytes.
   category_ids: Map<Text, Size> = Map(),
   rule_ids: Map<RuleKey, Size> = Map(),
   entries: Map<Text, List<Size>> = Map(),
@@ -130,6 +131,7 @@ fn Grammar.declare(edit self, symbol: notation.Symbol) {
 fn Grammar.add_entry(edit self, word: Str, entry: notation.Symbol) {
   id = @add_rule(:entry, entry, [])
   push_entry(@rules, edit @entries.get_or_insert(unicode.nfc(word), []), id)
+  @longest_word = max(@longest_word, word.size)
 }
 
 fn Grammar.add_number_entry(edit self, entry: notation.Symbol) {

@@ -3,6 +3,7 @@
 import unicode
 import ./grammar { Grammar, push_entry }
 
+// Each mark is one character.
 const opening_marks: List<Text> = ["(", "[", "\"", "“", "„", "«", "¿", "¡"]
 const closing_marks: List<Text> = [".", ",", ";", ":", "!", "?", "…", ")", "]", "\"", "”", "“", "»"]
 const end_marks: List<Text> = [".", "!", "?"]
@@ -12,23 +13,10 @@ const end_marks: List<Text> = [".", "!", "?"]
 pub fn split(grammar: Grammar, sentence: Str) -> List<Text> {
   var words = List<Text>()
   for chunk in unicode.words(sentence) {
-    var rest = chunk, closing = List<Text>()
-    while entries_at(grammar, rest, is_first: words.all(word => opening_marks.has(word)))
-        .is_empty() {
-      if opening_marks.first_where(mark => rest != mark and rest.starts_with(mark)) is some(mark) {
-        words.push(mark)
-        rest = rest.trim_prefix(mark)
-      } else if closing_marks.first_where(mark => rest != mark and rest.ends_with(mark))
-          is some(mark) {
-        closing.push(mark)
-        rest = rest.trim_suffix(mark)
-      } else {
-        break
-      }
-    }
-
-    words.push(rest)
-    words.append(closing.reversed())
+    (start, end) = find_word(grammar, chunk, is_first: words.all(word => opening_marks.has(word)))
+    for mark in chunk[..start].chars { words.push("{mark}") }
+    words.push(chunk[start..end])
+    for mark in chunk[end..].chars { words.push("{mark}") }
   }
 
   while words.last() is some(last) and end_marks.has(last) and grammar.entries_of(last).is_empty() {
@@ -36,6 +24,35 @@ pub fn split(grammar: Grammar, sentence: Str) -> List<Text> {
   }
 
   words
+}
+
+// Returns where the word starts and ends among the marks around it. It keeps as many of them as
+// it's listed with.
+fn find_word(grammar: Grammar, chunk: Str, is_first: Bool) -> (Int, Int) {
+  if not entries_at(grammar, chunk, is_first).is_empty() { return (0, chunk.size) }
+
+  var starts: List<Int> = [0], rest = chunk
+  while opening_marks.first_where(mark => rest != mark and rest.starts_with(mark)) is some(mark) {
+    rest = rest.trim_prefix(mark)
+    starts.push(chunk.size - rest.size)
+  }
+
+  innermost = chunk.size - rest.size
+  var ends: List<Int> = [chunk.size]
+  while closing_marks.first_where(mark => rest != mark and rest.ends_with(mark)) is some(mark) {
+    rest = rest.trim_suffix(mark)
+    ends.push(innermost + rest.size)
+  }
+
+  // No word is listed with more marks than it has bytes, so a long run of marks needn't all be
+  // tried.
+  for start in starts.last_items(grammar.longest_word + 1) {
+    for end in ends.last_items(grammar.longest_word + 1) {
+      if not entries_at(grammar, chunk[start..end], is_first).is_empty() { return (start, end) }
+    }
+  }
+
+  (innermost, innermost + rest.size)
 }
 
 // Returns each word's entries.

@@ -1,5 +1,5 @@
 fn small_grammar(rules: Str = "S -> W") -> Grammar {
-  Grammar(rules, "dog etc. l'eau mW élan: W\nBill: Name\nbill: V\nSie sie: W")
+  Grammar(rules, "dog etc. (a) [sic] ¿qué? l'eau mW élan: W\nBill: Name\nbill: V\nSie sie: W")
 }
 
 fn split_up(sentence: Str) -> Text { split(small_grammar(), sentence).join("/") }
@@ -17,6 +17,21 @@ test "words are split at any space, and from the punctuation around them" {
 
 test "a word that's listed with its punctuation keeps it" {
   expect split_up("Etc., (etc.) etc.") == "Etc./,/(/etc./)/etc."
+  expect split_up("(a), («[sic]») ¿qué?.") == "(a)/,/(/«/[sic]/»/)/¿qué?"
+}
+
+test "a word comes out whole from any marks around it" {
+  word = each("dog", "etc.", "(a)", "[sic]", "¿qué?", "l'eau", "un-known", "-2.5")
+  before = each("", "(", "¿", "\"", "«[", "¡„(“")
+  after = each("", ")", ",", "?\"", "]»;", "…”:!.“")
+  marks_before = before.chars.map(mark => "{mark}/").join("")
+  marks_after = after.chars.map(mark => "/{mark}").join("")
+  expect split_up("{before}{word}{after} dog") == "{marks_before}{word}{marks_after}/dog"
+}
+
+test "a word is found among a great many marks" {
+  words = split(small_grammar(), "{"(".repeat(50_000)}(a){")".repeat(50_000)}")
+  expect words.size == 100_001 and words[50_000] == "(a)"
 }
 
 test "a mark that ends the sentence is dropped, unless the grammar has it" {
