@@ -20,7 +20,8 @@ type Seen =
 fn compare(seed: u64) -> List<Seen> {
   var rng = random.new(seed)
   world = worlds.random_world(edit rng)
-  grammar = Grammar(worlds.rules_text(world), worlds.word_list_text(world)) catch e {
+  written = if seed % 4 == 0 { worlds.with_repeats(world) } else { copy world }
+  grammar = Grammar(worlds.rules_text(written), worlds.word_list_text(written)) catch e {
     // circles.tests checks that a refusal is deserved.
     expect e.message.contains("can be made of just itself")
     return [:cyclic]

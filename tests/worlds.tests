@@ -108,6 +108,29 @@ pub fn random_sentence(edit rng: Rng, world: World, most_words: Size) -> List<Te
   words
 }
 
+// Writes every rule and entry a second time, with other names for the variables and with the
+// features in the other order. That should make no difference.
+pub fn with_repeats(world: World) -> World {
+  var repeated = copy world
+  for rule in world.rules {
+    repeated.rules.push(Rule {
+      head: respelled(rule.head),
+      body: rule.body.map(part => respelled(part)),
+    })
+  }
+
+  for word, entries in world.entries {
+    repeated.entries[word].append(entries.map(entry => respelled(entry)))
+  }
+
+  repeated
+}
+
+fn respelled(symbol: Symbol) -> Symbol {
+  pairs = symbol.features.map((name, term) => (copy name, term.replace("?", "?other_")))
+  Symbol { ..symbol, features: Map.of_pairs(pairs.reversed()) }
+}
+
 pub fn rules_text(world: World) -> Text {
   world.rules
     .map(rule => {
