@@ -12,6 +12,7 @@ pub module
 
 import ./src/bindings { Bindings }
 import ./src/chart
+import ./src/checked { Consistent }
 import ./src/clashes
 import ./src/forest { Forest }
 import ./src/grammar
@@ -67,12 +68,20 @@ pub fn Grammar.parse_words(self, words: [Text]) -> Outcome {
   parsed = chart.parse<Bindings>(@compiled.value, entries, :all, chart.NoContext {})
   if not parsed.sentences.is_empty() {
     forest = Forest(parsed.items, parsed.sentences)
-    return :accepted(Readings { compiled: @compiled, words, forest })
+
+    // One reading is checked now, so that the outcome is sure even if the caller asks for none.
+    tree = forest.tree(0) else panic("an accepted sentence has a tree")
+    first_tree = checked.consistent(@compiled.value, entries, tree)
+    return :accepted(Readings { compiled: @compiled, words, entries, forest, first_tree })
   }
 
   if shape.find_stuck(@compiled.value, entries) is some(stuck) { return :no_parse(stuck) }
 
   closest = votes.closest(@compiled.value, entries) else panic("it parses with features ignored")
+  if not checked.is_sentence(@compiled.value, entries, closest.tree) {
+    panic("a mistake's tree follows the rules")
+  }
+
   if closest.broken == 0 {
     panic("a sentence with no consistent reading breaks an agreement")
   }
@@ -82,18 +91,25 @@ pub fn Grammar.parse_words(self, words: [Text]) -> Outcome {
 
 // All of a sentence's consistent readings. There can be billions, so each is built when it's asked
 // for. Their order means nothing, but it's the same every time.
-pub type Readings { compiled: Frozen<grammar.Grammar>, words: List<Text>, forest: Forest }
+pub type Readings {
+  compiled: Frozen<grammar.Grammar>,
+  words: List<Text>,
+  entries: List<List<Size>>,
+  forest: Forest,
+  first_tree: Consistent,
+}
 
 // Returns none if there are too many for an Int.
 pub fn Readings.count(self) -> Int? { @forest.count() }
 
 pub fn Readings.is_ambiguous(self) -> Bool { @count() != 1 }
 
-pub fn Readings.first(self) -> Reading { @get(0) else panic("an accepted sentence has a reading") }
+pub fn Readings.first(self) -> Reading { @reading_of(@first_tree) }
 
 // Returns none unless the index is from 0 up to the count.
 pub fn Readings.get(self, index: Int) -> Reading? {
-  reading.consistent(@compiled.value, @words, try @forest.tree(index))
+  if index == 0 { return @first() }
+  @reading_of(checked.consistent(@compiled.value, @entries, try @forest.tree(index)))
 }
 
 // Returns the first few readings, or all of them if there are no more than this.
@@ -102,4 +118,8 @@ pub fn Readings.first_items(self, most: Size) -> List<Reading> {
   for index in 0..most { found.push(@get(index) else break) }
 
   found
+}
+
+fn Readings.reading_of(self, found: Consistent) -> Reading {
+  reading.with_values(@compiled.value, @words, found.tree, found.values)
 }

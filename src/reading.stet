@@ -62,13 +62,6 @@ fn label(node: Node) -> Text {
   "{node.category}[{node.features.map((name, value) => "{name}={value}").join(", ")}]"
 }
 
-pub fn consistent(grammar: Grammar, words: [Text], tree: [Use]) -> Reading {
-  all = links.all_links(grammar, tree)
-  values = links.Groups(grammar, tree, all).values()
-  if not links.broken_links(all, values).is_empty() { panic("an accepted tree is consistent") }
-  with_values(grammar, words, tree, values)
-}
-
 pub fn with_values(grammar: Grammar, words: [Text], tree: [Use], values: Values) -> Reading {
   Reading { words, nodes: List.filled_by(tree.size, id => node_at(grammar, tree, values, id)) }
 }

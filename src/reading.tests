@@ -1,5 +1,6 @@
 import ./bindings { Bindings }
 import ./chart
+import ./checked
 import ./forest { Forest }
 
 const rules = """
@@ -13,13 +14,10 @@ const word_list = "the: Det\nstuff: N\nbark: V[num=pl]\nbarked: V"
 fn reading_of(sentence: Str) -> Reading {
   grammar = Grammar(rules, word_list)
   words = sentence.words().map(word => Text(word))
-  parsed = chart.parse<Bindings>(
-    grammar,
-    words.map(word => grammar.entries_of(word)),
-    :all,
-    chart.NoContext {},
-  )
-  consistent(grammar, words, Forest(parsed.items, parsed.sentences).tree(0) else panic("no tree"))
+  entries = words.map(word => grammar.entries_of(word))
+  parsed = chart.parse<Bindings>(grammar, entries, :all, chart.NoContext {})
+  tree = Forest(parsed.items, parsed.sentences).tree(0) else panic("no tree")
+  with_values(grammar, words, tree, checked.consistent(grammar, entries, tree).values)
 }
 
 test "a value reaches every feature that shares it, up, across and down" {
