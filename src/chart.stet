@@ -3,6 +3,8 @@
 // or count how many are broken. It always continues from the cheapest item, so the first whole
 // sentence that it finds has the least cost.
 
+part proofs/chart
+
 import ./grammar { Grammar, Rule, sentence_category }
 
 // What is known about a rule's variables while its parts are being found, and then about the
@@ -60,6 +62,8 @@ pub fn parse<F: Features>(
   wanted: Wanted,
   context: F.Context,
 ) -> Chart<F> {
+  claim result.is_sound(grammar, words, context)
+
   var parser = Parser<F> { grammar, words, wanted, context }
   parser.run()
   take parser.chart
@@ -86,8 +90,13 @@ type Parser<F: Features> {
 }
 
 fn Parser.run(edit self) {
+  proved require @is_sound()
+  claim @is_sound() and @chart.grew_from(old @chart)
+
   @predict(0, sentence_category)
   while @agenda.pop((a, b) => a < b) is some((cost, id)) {
+    invariant @is_sound() and @chart.grew_from(old @chart)
+
     if cost > @chart.items[id].cost { continue }  // A cheaper way was found after this was queued.
     if @wanted is :cheapest and not @keep_if_useful(id) { continue }
 
@@ -110,6 +119,9 @@ fn Parser.run(edit self) {
 
 // Returns false if an item that was kept earlier can replace this one.
 fn Parser.keep_if_useful(edit self, id: Size) -> Bool {
+  proved require @is_sound()
+  claim @is_sound() and @chart.grew_from(old @chart)
+
   found = @chart.items[id]
   features = @chart.states.key_at(found.item.state)
   edit rivals = @rivals.get_or_insert((found.item.kind, found.item.start, found.item.end), [])
@@ -125,6 +137,9 @@ fn Parser.keep_if_useful(edit self, id: Size) -> Bool {
 
 // Begins each way of making a category at a place, unless that has been done.
 fn Parser.predict(edit self, place: Size, category: Size) {
+  proved require @is_sound()
+  claim @is_sound() and @chart.grew_from(old @chart)
+
   if @meetings.has((place, category)) { return }
   @meetings[(place, category)] = Meeting {}
 
@@ -137,11 +152,20 @@ fn Parser.predict(edit self, place: Size, category: Size) {
 }
 
 fn Parser.begin(edit self, rule: Size, start: Size, end: Size) {
+  proved require @is_sound()
+  proved require can_begin(@grammar, @words, rule, start, end)
+  claim @is_sound() and @chart.grew_from(old @chart)
+
   state = @state_id(F.begin(@grammar.rules[rule]))
   @add(Item { kind: :partial(rule, 0), start, end, state }, 0, :begun)
 }
 
 fn Parser.continue_rule(edit self, id: Size, rule_id: Size, position: Size) {
+  proved require @is_sound()
+  proved require id < @chart.items.size
+    and @chart.items[id].item.kind == :partial(rule_id, position)
+  claim @is_sound() and @chart.grew_from(old @chart)
+
   grammar = @grammar
   rule = grammar.rules[rule_id]
   item = @chart.items[id].item
@@ -160,6 +184,10 @@ fn Parser.continue_rule(edit self, id: Size, rule_id: Size, position: Size) {
 }
 
 fn Parser.combine(edit self, partial_id: Size, phrase_id: Size) {
+  proved require @is_sound()
+  proved require @chart.can_combine(@grammar, partial_id, phrase_id)
+  claim @is_sound() and @chart.grew_from(old @chart)
+
   partial = @chart.items[partial_id].item
   phrase = @chart.items[phrase_id].item
   :partial(rule, position) = partial.kind else panic("only a partial item waits")
@@ -171,6 +199,12 @@ fn Parser.combine(edit self, partial_id: Size, phrase_id: Size) {
 }
 
 fn Parser.step(edit self, rule: Size, position: Size, state: Size, phrase: Size) -> (Int, Size)? {
+  proved require @is_sound()
+  claim @is_sound() and @chart.grew_from(old @chart)
+  claim if result is some((_, after)) {
+    advances(@grammar, @chart.states, rule, position, state, phrase, after)
+  }
+
   key = (rule, position, state, phrase)
   if @steps.get(key) is some(known) { return known }
 
@@ -182,11 +216,19 @@ fn Parser.step(edit self, rule: Size, position: Size, state: Size, phrase: Size)
 }
 
 fn Parser.state_id(edit self, features: F) -> Size {
+  proved require @is_sound()
+  claim @is_sound() and @chart.grew_from(old @chart)
+  claim result < @chart.states.size and @chart.states.key_at(result) == features
+
   @chart.states.add(features)
   @chart.states.position(features) else panic("the state was just added")
 }
 
 fn Parser.add(edit self, item: Item, cost: Int, way: Way) {
+  proved require @is_sound()
+  proved require @chart.makes(@grammar, @words, @context, way, item)
+  claim @is_sound() and @chart.grew_from(old @chart)
+
   id = @item_ids.get_or_insert(item, @chart.items.size)
   if id == @chart.items.size {
     @chart.items.push(Found { item, cost, ways: [way] })
@@ -198,4 +240,134 @@ fn Parser.add(edit self, item: Item, cost: Int, way: Way) {
   }
 
   @agenda.push((cost, id), (a, b) => a < b)
+}
+
+// Whether every way that the chart lists really makes its item, and every sentence covers the
+// words.
+pub spec fn Chart.is_sound(
+  self,
+  grammar: Grammar,
+  words: [List<Size>],
+  context: F.Context,
+) -> Bool {
+  (every found in @items {
+    every way in found.ways { @makes(grammar, words, context, way, found.item) }
+  })
+    and every id in @sentences {
+      id < @items.size
+        and @items[id].item.kind == :phrase(sentence_category)
+        and @items[id].item.start == 0
+        and @items[id].item.end == words.size
+    }
+}
+
+// Whether this is one step of a rule, with the words and the state that the step gives.
+spec fn Chart.makes(
+  self,
+  grammar: Grammar,
+  words: [List<Size>],
+  context: F.Context,
+  way: Way,
+  item: Item,
+) -> Bool {
+  match way {
+    :begun => item.kind is :partial(rule, 0)
+      and can_begin(grammar, words, rule, item.start, item.end)
+      and begins(grammar, @states, rule, item.state)
+    :advanced(partial_id, phrase_id) => {
+      if not @can_combine(grammar, partial_id, phrase_id) { return false }
+      partial = @items[partial_id].item
+      phrase = @items[phrase_id].item
+      partial.kind is :partial(rule, position)
+        and item.kind is :partial(same_rule, next)
+        and same_rule == rule
+        and next == position + 1
+        and item.start == partial.start
+        and item.end == phrase.end
+        and advances(grammar, @states, rule, position, partial.state, phrase.state, item.state)
+    }
+    :finished(partial_id) => {
+      if partial_id >= @items.size { return false }
+      partial = @items[partial_id].item
+      partial.kind is :partial(rule, position)
+        and rule < grammar.rules.size
+        and position >= grammar.rules[rule].body.size
+        and item.kind == :phrase(grammar.rules[rule].head.category)
+        and item.start == partial.start
+        and item.end == partial.end
+        and finishes(grammar, @states, context, rule, partial.state, item.state)
+    }
+  }
+}
+
+// A rule begins with no words, and an entry with the word that it belongs to.
+spec fn can_begin(
+  grammar: Grammar,
+  words: [List<Size>],
+  rule: Size,
+  start: Size,
+  end: Size,
+) -> Bool {
+  if end == start {
+    any category in grammar.categories { category.rules.has(rule) }
+  } else {
+    end == start + 1 and start < words.size and words[start].has(rule)
+  }
+}
+
+// Whether the phrase is of the category that the rule needs next, and starts where the rule has got
+// to.
+spec fn Chart.can_combine(self, grammar: Grammar, partial_id: Size, phrase_id: Size) -> Bool {
+  phrase_id < @items.size
+    and @items[phrase_id].item.kind is :phrase(category)
+    and @waits_for(grammar, partial_id, @items[phrase_id].item.start, category)
+}
+
+spec fn Chart.waits_for(self, grammar: Grammar, id: Size, place: Size, category: Size) -> Bool {
+  id < @items.size
+    and @items[id].item.end == place
+    and @items[id].item.kind is :partial(rule, position)
+    and rule < grammar.rules.size
+    and position < grammar.rules[rule].body.size
+    and grammar.rules[rule].body[position].category == category
+}
+
+spec fn begins<F: Features>(grammar: Grammar, states: Set<F>, rule: Size, state: Size) -> Bool {
+  rule < grammar.rules.size
+    and state < states.size
+    and states.key_at(state) == F.begin(grammar.rules[rule])
+}
+
+spec fn advances<F: Features>(
+  grammar: Grammar,
+  states: Set<F>,
+  rule: Size,
+  position: Size,
+  before: Size,
+  phrase: Size,
+  after: Size,
+) -> Bool {
+  rule < grammar.rules.size
+    and before < states.size
+    and phrase < states.size
+    and after < states.size
+    and states.key_at(before).advance(grammar.rules[rule], position, states.key_at(phrase))
+      is some(next)
+    and states.key_at(after) == next.features
+}
+
+spec fn finishes<F: Features>(
+  grammar: Grammar,
+  states: Set<F>,
+  context: F.Context,
+  rule: Size,
+  before: Size,
+  after: Size,
+) -> Bool {
+  rule < grammar.rules.size
+    and before < states.size
+    and after < states.size
+    and any head in states.key_at(before).finish(grammar.rules[rule], context) {
+      states.key_at(after) == head.features
+    }
 }
