@@ -16,8 +16,19 @@ pub data Rule { origin: Origin, head: Symbol, body: List<Symbol>, variables: Lis
 
 // Says whether a variable is used by the head, or by a part from this position on.
 pub fn Rule.still_needs(self, variable: Size, position: Size) -> Bool {
+  claim result == is_needed(self, variable, position)
+
   @head.terms.has(:variable(variable))
     or @body[position..].any(part => part.terms.has(:variable(variable)))
+}
+
+pub spec fn is_needed(rule: Rule, variable: Int, position: Int) -> Bool {
+  mentions(rule.head, variable)
+    or any at, part in rule.body { at >= position and mentions(part, variable) }
+}
+
+spec fn mentions(symbol: Symbol, variable: Int) -> Bool {
+  any term in symbol.terms { term is :variable(used) and used == variable }
 }
 
 // An entry of the word list is a rule with no body, which covers one word.

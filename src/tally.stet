@@ -62,6 +62,8 @@ pub fn Tally.passed_up(self) -> Tally {
 // Returns one of the best values, or none if there are no votes.
 pub fn Tally.winner(self) -> Size? {
   claim if result is some(value) { @penalty(value) == 0 } else { @votes.is_empty() }
+  claim never panics
+  claim terminates
 
   @votes.first_where(value => @penalty(value) == 0)
 }

@@ -6,7 +6,7 @@
 import ./candidates { Candidates }
 import ./chart { Features, Priced }
 import ./forest { Forest, Use }
-import ./grammar { Grammar, Rule, Symbol, Term }
+import ./grammar { Grammar, Rule, Symbol, Term, is_needed }
 import ./links { Values }
 import ./tally { Tally }
 
@@ -17,10 +17,53 @@ Votes is Features {
   fn begin(rule: Rule) -> Votes { no_votes(rule) }
 
   fn advance(self, rule: Rule, position: Size, phrase: Votes) -> Priced<Votes>? {
+    // Any phrase can be used, at a price.
+    claim result is some(next) and next.cost >= 0
+
+    // No values are charged for more than they break.
+    claim if result is some(next) and position < rule.body.size {
+      every values: [Size] {
+        next.cost + next.features.penalty(values)
+          <= @penalty(values) + phrase.penalty_as(rule.body[position], values)
+      }
+    }
+
+    // Nor for less, once the forgotten variables have their best values.
+    claim if result is some(next) and position < rule.body.size {
+      every values: [Size] {
+        any whole: [Size] {
+          next.cost + next.features.penalty(values)
+              == @penalty(whole) + phrase.penalty_as(rule.body[position], whole)
+            and same_where_needed(rule, position + 1, @tallies.size, whole, values)
+        }
+      }
+    }
+
     var next = copy self
     cost = next.count(rule.body[position], phrase)
+    spec counted = next.tallies
     for variable, edit votes in next.tallies {
       if not rule.still_needs(variable, position + 1) { votes = tally.empty() }
+    }
+
+    spec best = counted.map(votes => votes.winner() else 0)
+    prove every values: [Size] {
+      any whole: [Size] {
+        next.penalty(values) == penalty_of(counted, whole, counted.size)
+          and same_where_needed(rule, position + 1, @tallies.size, whole, values)
+      }
+    } by {
+      whole = range_list(0, counted.size).map(variable => {
+        if is_needed(rule, variable, position + 1) {
+          values.get(variable) else 0
+        } else {
+          best[variable]
+        }
+      })
+
+      same_penalties(next.tallies, values, counted, whole, counted.size)
+      prove next.penalty(values) == penalty_of(counted, whole, counted.size)
+        and same_where_needed(rule, position + 1, @tallies.size, whole, values)
     }
 
     Priced { cost, features: next }
@@ -43,8 +86,21 @@ Votes is Features {
   }
 
   fn can_replace(self, other: Votes, saving: Int) -> Bool {
+    // The item that's dropped wouldn't have been cheaper, whatever values are chosen in the end.
+    claim if result and other.tallies.size == @tallies.size {
+      every values: [Size] { @penalty(values) <= other.penalty(values) + saving }
+    }
+
     var excess = 0
-    for at, votes in @tallies { excess += votes.excess_over(other.tallies[at]) }
+    for at, votes in @tallies {
+      invariant at <= other.tallies.size
+      invariant every values: [Size] {
+        penalty_of(@tallies, values, at) <= penalty_of(other.tallies, values, at) + excess
+      }
+
+      excess += votes.excess_over(other.tallies[at])
+    }
+
     excess <= saving
   }
 }
@@ -55,8 +111,21 @@ fn no_votes(rule: Rule) -> Votes {
 
 // Adds the votes of a phrase that's used as this part, and returns how many agreements that breaks.
 fn Votes.count(edit self, part: Symbol, phrase: Votes) -> Int {
+  claim result >= 0 and @tallies.size == old @tallies.size
+
+  // Whichever values are chosen in the end, they're charged for just what they break.
+  claim every values: [Size] {
+    result + @penalty(values) == (old self).penalty(values) + phrase.penalty_as(part, values)
+  }
+
   var broken = 0
   for slot, term in part.terms {
+    invariant broken >= 0 and @tallies.size == old @tallies.size
+    invariant every values: [Size] {
+      broken + @penalty(values)
+        == (old self).penalty(values) + penalty_of(phrase.tallies, filled(part, values), slot)
+    }
+
     match term {
       :value(value) => broken += phrase.tallies[slot].penalty(value)
       :variable(variable) => {
@@ -83,12 +152,69 @@ fn settle(take votes: Priced<Votes>, variable: Size, value: Size) -> Priced<Vote
 }
 
 fn Votes.offer(self, head: Symbol) -> Votes {
+  // A feature costs one broken agreement unless the rule above gives it a value that's best for it.
+  claim result.tallies.size == head.terms.size
+  claim every slot, term in head.terms {
+    every value: Size {
+      result.tallies[slot].penalty(value) == match term {
+        :value(fixed) => if value == fixed { 0 } else { 1 }
+        :variable(variable) => if variable < @tallies.size {
+          min(@tallies[variable].penalty(value), 1)
+        } else {
+          0
+        }
+      }
+    }
+  }
+
   Votes {
     tallies: head.terms.map(term => match term {
       :value(value) => tally.single(value)
       :variable(variable) => @tallies[variable].passed_up()
     }),
   }
+}
+
+// How many more agreements these values break than the best ones do.
+spec fn Votes.penalty(self, values: [Size]) -> Int { penalty_of(@tallies, values, @tallies.size) }
+
+// The same for a phrase that's used as this part of a rule, whose variables have these values.
+spec fn Votes.penalty_as(self, part: Symbol, values: [Size]) -> Int {
+  penalty_of(@tallies, filled(part, values), part.terms.size)
+}
+
+spec fn penalty_of(tallies: [Tally], values: [Size], count: Int) -> Int {
+  if count <= 0 { return 0 }
+  last = if count <= tallies.size {
+    tallies[count - 1].penalty(values.get(count - 1) else 0)
+  } else {
+    0
+  }
+
+  penalty_of(tallies, values, count - 1) + last
+}
+
+// Whether two choices of values are the same for each variable that the rule uses from here on.
+spec fn same_where_needed(rule: Rule, position: Int, variables: Int, a: [Size], b: [Size]) -> Bool {
+  every variable in 0..variables {
+    if is_needed(rule, variable, position) { (a.get(variable) else 0) == (b.get(variable) else 0) }
+  }
+}
+
+proof fn same_penalties(a: [Tally], a_values: [Size], b: [Tally], b_values: [Size], count: Int) {
+  require count <= a.size, count <= b.size
+  require every at in 0..count {
+    a[at].penalty(a_values.get(at) else 0) == b[at].penalty(b_values.get(at) else 0)
+  }
+
+  claim penalty_of(a, a_values, count) == penalty_of(b, b_values, count)
+}
+
+spec fn filled(part: Symbol, values: [Size]) -> [Size] {
+  part.terms.map(term => match term {
+    :value(value) => value
+    :variable(variable) => values.get(variable) else 0
+  })
 }
 
 // A tree, and values for its variables that break this many of its links.
