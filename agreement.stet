@@ -57,6 +57,12 @@ pub fn Grammar.split(self, text: Str) -> List<Text> { sentence.split(@compiled.v
 
 // Parses a sentence that has already been split into words.
 pub fn Grammar.parse_words(self, words: [Text]) -> Outcome {
+  // No edit can skip the checks.
+  claim if result is :accepted(_) { checked.consistent returned _ }
+  claim if result is :mistake(_) {
+    shape.find_stuck returned none and checked.is_sentence returned true
+  }
+
   entries = sentence.look_up(@compiled.value, words)
   var unknown = List<UnknownWord>()
   for position, text in words {

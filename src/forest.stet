@@ -82,6 +82,17 @@ fn Forest.unfold(self, phrase: Size, index: Int, parent: Size, edit stack: List<
 }
 
 fn count_way(counts: [Count], way: Way) -> Count {
+  claim match way {
+    :begun => result == 1
+    :advanced(partial, phrase) => if counts.get(partial) is some(a)
+        and counts.get(phrase) is some(b)
+        and amount(a) > 0
+        and amount(b) > 0 {
+      amount(result) == min(amount(a) * amount(b), too_many())
+    }
+    :finished(partial) => result == counts[partial]
+  }
+
   match way {
     :begun => 1
     :advanced(partial, phrase) => (try counts[partial]).checked_mul(try counts[phrase])
@@ -90,16 +101,39 @@ fn count_way(counts: [Count], way: Way) -> Count {
 }
 
 fn total(counts: [Count]) -> Count {
+  claim if are_counts(counts) {
+    amount(result) == min(counts.sum(count => amount(count)), too_many())
+  }
+
   var sum = 0
-  for count in counts { sum = try sum.checked_add(try count) }
+  for at, count in counts {
+    invariant sum == counts[..at].sum(each => amount(each))
+
+    sum = try sum.checked_add(try count)
+  }
+
   sum
 }
 
 // Numbers the trees of several choices one after another, and returns the choice that has this
 // number, and the number within it.
 fn locate(counts: [Count], index: Int) -> (Size, Int)? {
+  // Each number below the total has a place, and no two have the same one.
+  claim if are_counts(counts) and index >= 0 {
+    if result is some((choice, within)) {
+      choice < counts.size
+        and 0 <= within < amount(counts[choice])
+        and counts[..choice].sum(count => amount(count)) + within == index
+    } else {
+      index >= counts.sum(count => amount(count))
+    }
+  }
+
   var rest = index
   for choice, count in counts {
+    invariant counts[..choice].sum(each => amount(each)) + rest == index
+    invariant if index >= 0 { rest >= 0 }
+
     size = count else return (choice, rest)
     if rest < size { return (choice, rest) }
     rest -= size
@@ -110,5 +144,21 @@ fn locate(counts: [Count], index: Int) -> (Size, Int)? {
 
 // Splits the number of a pair of trees into a number for each, given how many the second has.
 fn split(index: Int, second_count: Count) -> (Int, Int) {
+  // No two numbers give the same pair.
+  claim if index >= 0 and amount(second_count) > 0 {
+    result.0 * amount(second_count) + result.1 == index and 0 <= result.1 < amount(second_count)
+  }
+
   if second_count is some(count) { (index / count, index % count) } else { (0, index) }
+}
+
+// Every count that's too large for an Int is taken to be the least such number.
+spec fn amount(count: Count) -> Int {
+  if count is some(known) { known } else { too_many() }
+}
+
+spec fn too_many() -> Int { Int.max_value() + 1 }
+
+spec fn are_counts(counts: [Count]) -> Bool {
+  every count in counts { amount(count) >= 0 }
 }
