@@ -43,6 +43,41 @@ test "a sentence with billions of readings is still accepted" {
   expect readings.get(24_466_267_019)?.words.size == 65
 }
 
+test "there's no reading before the first" {
+  expect readings_of("the dogs see").get(each(-1, Int.min_value())) is none
+}
+
+test "a sentence with too many readings to count is ambiguous, and has them all" {
+  readings = readings_of("the dog sees the dogs{" near the dog".repeat(40)}")
+  expect readings.count() is none and readings.is_ambiguous()
+  expect readings.get(Int.max_value())?.words.size == 125
+}
+
+test "only the consistent readings are counted, when there are too many to list" {
+  grammar = Grammar(
+    "S[n=?n] -> S[n=?n] S[n=?n]",
+    "w: S[n=1] | S[n=2] | S[n=3]\nx: S[n=2] | S[n=3] | S[n=4]",
+  )
+  :accepted(readings) = grammar.parse("{"w ".repeat(20)}x") else panic("it wasn't accepted")
+
+  // There are this many ways to bracket 21 words, and all of the words have to have 2, or all 3.
+  expect readings.count() == 2 * 6_564_120_420
+  for index in 0..2 * 6_564_120_420 by 999_999_937 {
+    reading = readings.get(index) else panic("it has no such reading")
+    expect Set.of(reading.nodes.map(node => copy node.features["n"])).size == 1
+  }
+}
+
+test "a tie for the fewest broken agreements is settled the same way each time" {
+  shown = List.filled_by(5, _ => {
+    :mistake(mistake) =
+      outcome_of("this dogs saw the sheep near the sheep") else panic("no mistake")
+    mistake
+  })
+
+  expect shown.all(mistake => mistake == shown[0])
+}
+
 test "a sentence that only fails to agree is a mistake" {
   expect outcome_of("the dog near the dogs see") is :mistake(mistake)
     and "{mistake}" == `"dog" has num=sg, but "see" has num=pl`

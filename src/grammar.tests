@@ -30,6 +30,12 @@ test "an accent is the same whether it's composed or not" {
   expect grammar.entries_of(each("caf\u{e9}", "cafe\u{301}")).size == 1
 }
 
+test "an accent is the same either way in a name, a value and a quoted word too" {
+  rule = "S -> Café[é=é] \"é\""
+  grammar = Grammar("{rule}\n{rule.replace("\u{e9}", "e\u{301}")}", "x: Caf\u{e9}")
+  expect grammar.categories[sentence_category].rules.size == 1
+}
+
 test "a grammar with no rules, or with a category that nothing makes, is refused" {
   expect Grammar("# Nothing.", "dog: N") fails GrammarError { message: "there are no rules", .. }
   expect Grammar("S -> N\nS -> N Vrb", "dog: N\nruns: Verb") fails GrammarError {

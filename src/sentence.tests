@@ -29,6 +29,16 @@ test "a word comes out whole from any marks around it" {
   expect split_up("{before}{word}{after} dog") == "{marks_before}{word}{marks_after}/dog"
 }
 
+test "a word may be listed with several marks at each end" {
+  grammar = Grammar("S -> W", "¡¡¡olé!!! olé: W")
+  expect split(grammar, "(¡¡¡olé!!!),") == ["(", "¡¡¡olé!!!", ")", ","]
+}
+
+test "a word that's listed with a mark may have a capital only if it's first" {
+  expect split_up("( Etc. dog") == "(/Etc./dog"
+  expect split_up("dog Etc. dog") == "dog/Etc/./dog"
+}
+
 test "a word is found among a great many marks" {
   words = split(small_grammar(), "{"(".repeat(50_000)}(a){")".repeat(50_000)}")
   expect words.size == 100_001 and words[50_000] == "(a)"

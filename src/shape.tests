@@ -40,3 +40,7 @@ test "a word doesn't fit if it only leads into a rule that can never be finished
   expect stuck(grammar, "n v") is none
   expect stuck(Grammar("S -> N S", "n: N"), "n n") == Stuck { position: 0, expected: [] }
 }
+
+test "with no words at all, a word of the sentence's own category is expected too" {
+  expect stuck(Grammar("S -> N", "yes: S\nn: N"), "") == Stuck { position: 0, expected: ["N", "S"] }
+}
