@@ -181,6 +181,15 @@ fn Grammar.number_symbol(
   symbol: notation.Symbol,
   edit variables: List<Text?>,
 ) -> Symbol {
+  // The claims about applying a rule take these for granted.
+  claim result.category < @categories.size
+    and result.terms.size == @categories[result.category].features.size
+  claim every term in result.terms {
+    if term is :variable(variable) { variable < variables.size }
+  }
+
+  claim (old variables).is_prefix_of(variables)
+
   category = @category_ids[symbol.category]
   var terms = List<Term>()
   for name in @categories[category].features {
@@ -198,6 +207,12 @@ fn Grammar.number_symbol(
 }
 
 fn number_variable(name: Text?, edit variables: List<Text?>) -> Size {
+  // A name always gets the same number, and a feature that's left out gets a new one.
+  claim (old variables).is_prefix_of(variables)
+    and result < variables.size
+    and variables[result] == name
+  claim if name is none { result == old variables.size } else { not variables[..result].has(name) }
+
   if name is not none and variables.find(name) is some(known) { return known }
   variables.push(name)
   variables.size - 1
