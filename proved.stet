@@ -24,7 +24,6 @@ pub fn apply(rule: Rule, parts: [Bindings]) -> Bindings? {
 
   var known = Bindings.begin(rule)
   for position, part in parts {
-    invariant known.terms.size == rule.variables.size
     invariant every values: [Int] {
       if suit_first_parts(rule, parts, position, values) { allows(known.terms, values) }
     }
@@ -92,14 +91,4 @@ proof fn one_more_part(
     same_where_needed(rule, position + 1, middle, values)
 
   claim can_be_put_right(rule, parts, position + 1, values)
-
-  prove every whole: [Int] {
-    if suit_first_parts(rule, parts, position, whole)
-        and same_where_needed(rule, position, whole, middle) {
-      suit_first_parts(rule, parts, position + 1, whole)
-        and same_where_needed(rule, position + 1, whole, values)
-    }
-  } by {
-    prove filled(rule.body[position], whole) == filled(rule.body[position], middle)
-  }
 }

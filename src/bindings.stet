@@ -65,6 +65,7 @@ pub Bindings is Features {
         }
       }
     } by {
+      // Whatever the kept variables are given, the forgotten ones can be given values to match.
       can_extend(terms, kept, values)
       whole = extended(terms, kept, values)
       prove allows(terms, whole) and same_where_needed(rule, position + 1, whole, values)
@@ -95,13 +96,6 @@ pub Bindings is Features {
       }
     } by {
       can_extend(@terms, head, features)
-      values = extended(@terms, head, features)
-      prove every slot in 0..features.size {
-        head[slot] is some(term)
-          and filled(rule.head, values)[slot] == chosen_for(term, head, features)
-      }
-
-      prove allows(@terms, values) and features == filled(rule.head, values)
     }
 
     [Priced { cost: 0, features: offered }]
@@ -120,9 +114,10 @@ fn Bindings.take_in(self, part: Symbol, phrase: Bindings) -> List<Term>? {
 
   wanted = part.terms.map(term => @resolve(term))
   given = phrase.terms.map(term => shifted(term, @terms.size))
+
+  // They're unified in one list, so that a variable which gets a value gets it everywhere.
   var terms = copy @terms + wanted + given
   spec apart = terms
-  prove is_laid_out(apart, @terms, part, phrase.terms)
   can_agree = unify_pairs(edit terms, @terms.size, wanted.size)
   spec unified = terms
   prove every values: [Int] {
@@ -131,7 +126,6 @@ fn Bindings.take_in(self, part: Symbol, phrase: Bindings) -> List<Term>? {
     }
   } by {
     suiting_values_fit(apart, @terms, part, phrase.terms, values)
-    prove can_agree and allows(unified, laid_out(part, values))
   }
 
   if not can_agree { return none }
@@ -143,7 +137,6 @@ fn Bindings.take_in(self, part: Symbol, phrase: Bindings) -> List<Term>? {
     picked = terms.map(term => some(term))
     can_extend(unified, picked, values)
     whole = extended(unified, picked, values)
-    prove every i in 0..values.size { picked[i] == some(unified[i]) and whole[i] == values[i] }
     fitting_values_suit(apart, @terms, part, phrase.terms, whole, values)
   }
 
@@ -161,7 +154,6 @@ fn unify_pairs(edit terms: List<Term>, start: Size, size: Size) -> Bool {
   }
 
   for done in 0..size {
-    invariant terms.size == old terms.size
     invariant every values: [Int] {
       allows(terms, values)
         == (allows(old terms, values) and pairs_agree(values, start, size, done))

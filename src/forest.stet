@@ -106,12 +106,7 @@ fn total(counts: [Count]) -> Count {
   }
 
   var sum = 0
-  for at, count in counts {
-    invariant sum == counts[..at].sum(each => amount(each))
-
-    sum = try sum.checked_add(try count)
-  }
-
+  for count in counts { sum = try sum.checked_add(try count) }
   sum
 }
 
@@ -131,9 +126,6 @@ fn locate(counts: [Count], index: Int) -> (Size, Int)? {
 
   var rest = index
   for choice, count in counts {
-    invariant counts[..choice].sum(each => amount(each)) + rest == index
-    invariant if index >= 0 { rest >= 0 }
-
     size = count else return (choice, rest)
     if rest < size { return (choice, rest) }
     rest -= size

@@ -93,7 +93,6 @@ Votes is Features {
 
     var excess = 0
     for at, votes in @tallies {
-      invariant at <= other.tallies.size
       invariant every values: [Size] {
         penalty_of(@tallies, values, at) <= penalty_of(other.tallies, values, at) + excess
       }

@@ -109,27 +109,10 @@ proof fn fitting_values_suit(
 
   claim allows(variables, values)
   claim suits(phrase, part, values)
-
-  n = variables.size
-  m = phrase.size
-  prove every slot in 0..m {
-    filled(part, values)[slot] == whole[n + slot] and whole[n + slot] == whole[n + m + slot]
-  }
-
-  prove every slot in 0..m {
-    if phrase[slot] is :value(known) { all[n + m + slot] == :value(known) }
-  }
-
-  prove every a in 0..m {
-    every b in 0..m {
-      if phrase[a] == phrase[b] { all[n + m + a] == all[n + m + b] }
-    }
-  }
 }
 
 pub proof fn allows_something(terms: [Term]) {
   claim any values: [Int] { allows(terms, values) }
 
   can_extend(terms, [], [])
-  prove allows(terms, extended(terms, [], []))
 }
