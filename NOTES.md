@@ -8,6 +8,8 @@
   If no word has that value, the clash names the rule or its phrase in place of a word.
 - **What if a sentence has endless readings?** Rules such as `A -> B` and `B -> A` would give it
   those, so such a grammar is refused when it's read.
+- **Should a rule that can never be finished be refused?** `Adjs -> Adjs Adj` with no other way to make
+  `Adjs` is most likely a slip. For now the grammar is accepted, and that rule is never used.
 
 ## Rules that must always hold
 1. In an accepted reading, each variable has one value throughout its rule.

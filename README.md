@@ -65,8 +65,8 @@ Each line has one rule or listing, and `#` begins a comment. A sentence is what 
 | `<number>: Num[num=pl]` | Any numeral, such as 12 or -2.5. Adding `1: Num[num=sg]` makes an exception. |
 
 `Grammar(rules, word_list)` fails with a `GrammarError`, which has the line, if the text is
-malformed, if a rule uses a category that nothing makes, or if rules go round in a circle without
-using up a word. It can't catch a misspelled feature, since that just agrees with anything.
+malformed, if a rule uses a category that has no rule and no word, or if rules go round in a circle
+without using up a word. It can't catch a misspelled feature, since that just agrees with anything.
 
 ## Parsing
 
@@ -101,19 +101,44 @@ features. Nothing is limited, so give sentences from strangers a CPU limit with 
 
 ## What's proved, and what isn't
 
-**Proved,** for the two steps that the parser repeats:
-- Making two features agree fails only if they have different values, so one with no value agrees
-  with anything. It rules out just the choices of values in which the two differ.
-- In the search for the fewest broken agreements, the counts for one variable are exact when two sets
-  of parts are joined and when a phrase passes the variable up. The bound that's used to drop a worse
-  choice is never too low for that variable.
+The proofs are about calls that return. Nothing proves that a call ends, or that it doesn't panic.
 
-**Checked on every call,** with a panic if it fails:
-- In an accepted reading, each variable has one value throughout its rule.
-- A mistake's sentence parses with the features ignored, and its reading breaks as many agreements as
-  the search counted.
+**Proved:**
+- A rule of any length applies to its parts just if each of its variables can have one value that
+  suits all of them. The phrase then offers just the features that such values give its head, and a
+  feature with no value agrees with anything ([proved.stet](proved.stet)). This takes for granted that
+  the rule and its parts are numbered alike, which is proved for one symbol at a time and tested for a
+  whole grammar.
+- Every way of making a phrase that the parser records is made of those same steps, from parts of the
+  right categories that cover its words in order. That includes the ways behind readings that are
+  only counted. That it misses no way, and records none twice, is only tested.
+- The sums and products that count readings are exact or else none, and each step of turning a
+  reading's number into choices gives different numbers different choices. The walks over the chart
+  that use them are only tested.
+- In the search for the fewest broken agreements, taking in a part, forgetting a variable and passing
+  one up each charge any choice of values for just what it breaks. The test for dropping a partial
+  result passes only if no choice of values would make it the cheaper one. Settling a variable that's
+  passed up as two features, adding up the steps and choosing the final values are only tested, so
+  "fewest" as a whole is too.
 
-**Only tested:** the parser that puts those steps together. On thousands of random small grammars it's
-compared with a brute-force model, to see that it gives the right outcome, every consistent reading
-once, the fewest broken agreements, and clashes whose sides really have to agree. Reading the
-notation, refusing grammars and splitting sentences are tested by examples.
+**Checked as it runs,** with a panic if it fails:
+- Whenever a sentence is accepted, its first reading is checked, even if you look only at the outcome
+  or the count: it's a tree of your words under the rules, and each variable has one value throughout
+  its rule. Each other reading is checked when you ask for it. The count itself isn't checked.
+- A mistake's reading is a tree of your words with the features ignored, and it breaks as many
+  agreements as the search counted, which is at least one.
+
+**Only tested,** against slow models on thousands of random small grammars, which have quoted words,
+empty rules, entries with variables and repeated rules, and sentences of up to five words:
+- The outcome is right, so a correct sentence is accepted and never called a mistake.
+- Each consistent reading is returned once, and the count is right. About 3% of the sentences have too
+  many trees for the model to list, and for those only a few readings are looked at.
+- A mistake has exactly the fewest broken agreements. Each clash names the closest two words or rules
+  that have to agree and don't, and the clashes are in order.
+- A reading shows just the values that its words and rules give it.
+- A sentence that doesn't parse is stuck at the right word, with the right categories expected.
+- A grammar with a circle is refused, and the line is that of a rule in a circle. Any other is
+  accepted, unless only values that arrive through variables keep its rules from being a circle.
+
+Errors in the notation, splitting sentences, capitals, numerals, accents and unknown words are tested
+by examples.
