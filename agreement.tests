@@ -156,3 +156,14 @@ test "one word can clash with itself" {
   expect Grammar("S -> W[a=?x, b=?x]", "w: W[a=1, b=2]").parse("w") is :mistake(mistake)
     and mistake.clashes.map(clash => (clash.first.start, clash.second.start)) == [(0, 0)]
 }
+
+test "a full stop doesn't turn the last word into an abbreviation that's spelled like it" {
+  grammar = Grammar(
+    `S -> "veo" Det[gen=?g] N[gen=?g]`,
+    "el: Det[gen=m]\nla: Det[gen=f]\nmar: N[gen=f]\nmar.: N[gen=m]  # It's short for martes.",
+  )
+
+  expect grammar.parse(each("Veo la mar", "Veo la mar.", "Veo el mar.")) is :accepted(readings)
+    and readings.count() == 1
+  expect grammar.parse("Veo el mar") is :mistake(_)
+}
