@@ -1,0 +1,39 @@
+// Writing a sentence as prose, with a capital and a final mark, should never cost it a reading.
+
+import agreement { Grammar }
+import random
+
+const stems: List<Text> = ["in", "1", "(a)", "l'eau"]
+const endings: List<Text> = ["", ".", "!", "?", "..", "?!", "..."]
+
+// Returns the value that the last word has for `id` in each reading.
+fn last_ids(grammar: Grammar, sentence: Str) -> List<Text> {
+  :accepted(readings) = grammar.parse(sentence) else return []
+  readings.first_items(99)
+    .filter_map(reading => copy reading.nodes.last()?.features.get("id"))
+    .sorted()
+}
+
+test "the last word can be any listed word that would be written that way at the end" (seed: u64) {
+  var rng = random.new(seed)
+  spellings = stems.flat_map(stem => endings.map(ending => stem + ending))
+  listed = rng.sample(spellings, rng.between(1, spellings.size))
+  ids = Map.of(listed, word => (copy word, "{listed.find(word) else 0}"))
+  grammar = Grammar(`S -> W | "go" W`, ids.map((word, id) => "{word}: W[id={id}]").join("\n"))
+
+  for typed in spellings {
+    // The spellings have nothing but final marks after their stems.
+    meant = listed.filter(word => typed.starts_with(word)).map(word => copy ids[word]).sorted()
+    expect last_ids(grammar, typed) == meant and last_ids(grammar, "Go {typed}") == meant
+  }
+}
+
+test "a word keeps its listed mark anywhere but at the end, and if the grammar has that mark" {
+  word_list = "in: W[id=bare]\nin.: W[id=dotted]"
+  expect last_ids(Grammar(`S -> W[id=bare] W`, word_list), "in. in").is_empty()
+  expect last_ids(Grammar(`S -> W | "."`, word_list), "in.") == ["dotted"]
+}
+
+test "a word that a caller has split off with its mark still has to be listed with it" {
+  expect Grammar("S -> W", "in: W").parse_words(["in."]) is :unknown_words(_)
+}
