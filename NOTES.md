@@ -40,6 +40,8 @@
 - `( [ " “ „ « ¿ ¡` are split off a word's front and `. , ; : ! ? … ) ] " ” “ »` off its end, apart from
   those that it's listed with. They're then words that the grammar has to have. Apostrophes and hyphens
   are never split off.
+- A last word that's listed with a final `.`, `!` or `?` also has the entries that it has without that
+  mark, unless the grammar has the mark as a word. So "in." can be "in" there. Its text keeps the mark.
 - A numeral is ASCII digits with an optional sign, and single dots or commas between the digits.
 - A word can't contain a space, so a name such as New York needs a rule.
 - A word's entry may use a variable, to say that two of its features are the same.

@@ -6,7 +6,7 @@ import ./grammar { Grammar, push_entry }
 // Each mark is one character.
 const opening_marks: List<Text> = ["(", "[", "\"", "“", "„", "«", "¿", "¡"]
 const closing_marks: List<Text> = [".", ",", ";", ":", "!", "?", "…", ")", "]", "\"", "”", "“", "»"]
-const end_marks: List<Text> = [".", "!", "?"]
+const end_marks: List<Text> = [".", "!", "?"]  // Each of these is one byte.
 
 // Punctuation is split off a word unless the word is listed with it, as "etc." might be. Marks that
 // end the sentence are dropped unless the grammar has them.
@@ -19,11 +19,12 @@ pub fn split(grammar: Grammar, sentence: Str) -> List<Text> {
     for mark in chunk[end..].chars { words.push("{mark}") }
   }
 
-  while words.last() is some(last) and end_marks.has(last) and grammar.entries_of(last).is_empty() {
-    _ = words.pop()
-  }
-
+  while words.last() is some(last) and is_dropped_at_end(grammar, last) { _ = words.pop() }
   words
+}
+
+fn is_dropped_at_end(grammar: Grammar, mark: Str) -> Bool {
+  end_marks.has(mark) and grammar.entries_of(mark).is_empty()
 }
 
 // Returns where the word starts and ends among the marks around it. It keeps as many of them as
@@ -58,7 +59,30 @@ fn find_word(grammar: Grammar, chunk: Str, is_first: Bool) -> (Int, Int) {
 // Returns each word's entries.
 pub fn look_up(grammar: Grammar, words: [Text]) -> List<List<Size>> {
   first = words.find_where(word => not opening_marks.has(word))
-  List.filled_by(words.size, at => entries_at(grammar, words[at], is_first: at == first))
+  List.filled_by(words.size, at => {
+    is_first = at == first
+    if at == words.size - 1 {
+      entries_at_end(grammar, words[at], is_first)
+    } else {
+      entries_at(grammar, words[at], is_first)
+    }
+  })
+}
+
+// If the last word is listed with a full stop, that may still be just the sentence's own. So "in."
+// there can be either the unit or the word "in".
+fn entries_at_end(grammar: Grammar, word: Str, is_first: Bool) -> List<Size> {
+  var entries = entries_at(grammar, word, is_first), rest = word
+  if entries.is_empty() { return entries }
+
+  while is_dropped_at_end(grammar, rest.last_bytes(1)) {
+    rest = rest[..rest.size - 1]
+    for entry in entries_at(grammar, rest, is_first) {
+      push_entry(grammar.rules, edit entries, entry)
+    }
+  }
+
+  entries
 }
 
 // The first word may have a capital just because it's first. Anywhere else case matters, as it does
