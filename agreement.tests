@@ -167,3 +167,10 @@ test "a full stop doesn't turn the last word into an abbreviation that's spelled
     and readings.count() == 1
   expect grammar.parse("Veo el mar") is :mistake(_)
 }
+
+test "a character that can't be seen doesn't make one feature or value into two" {
+  rule = "S -> N[num=?n] V[num=?n]"
+  verbs = "barks: V[num=sg]\nbark: V[num=pl]"
+  expect Grammar(rule, "dog: N[\u{200b}num=sg]\n{verbs}").parse("dog bark") is :mistake(_)
+  expect Grammar(rule, "dog: N[num=sg\u{200e}]\n{verbs}").parse("dog barks") is :accepted(_)
+}
