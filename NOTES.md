@@ -42,6 +42,8 @@
   are never split off.
 - A last word that's listed with a final `.`, `!` or `?` also has the entries that it has without that
   mark, unless the grammar has the mark as a word. So "in." can be "in" there. Its text keeps the mark.
+- Soft hyphens, zero-width spaces, word joiners, byte order marks and direction marks are ignored, in
+  a grammar and in a sentence. Zero-width joiners and non-joiners count, since they change a spelling.
 - A numeral is ASCII digits with an optional sign, and single dots or commas between the digits.
 - A word can't contain a space, so a name such as New York needs a rule.
 - A word's entry may use a variable, to say that two of its features are the same.

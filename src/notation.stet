@@ -31,7 +31,8 @@ pub data Listing { line: Int, words: List<Text>, entries: List<Symbol> }
 // Returns a Rule for each alternative, in the order that they're written.
 pub fn read_rules(text: Str) -> List<Rule> fails GrammarError {
   var rules = List<Rule>()
-  for index, line in text.lines() {
+  seen = visible(text)
+  for index, line in seen.lines() {
     var input = scanner(line)
     if input.skip_to_token() is none { continue }
     read_rule_line(edit input, index + 1, edit rules) catch e {
@@ -44,7 +45,8 @@ pub fn read_rules(text: Str) -> List<Rule> fails GrammarError {
 
 pub fn read_word_list(text: Str) -> List<Listing> fails GrammarError {
   var listings = List<Listing>()
-  for index, line in text.lines() {
+  seen = visible(text)
+  for index, line in seen.lines() {
     var input = scanner(line)
     if input.skip_to_token() is none { continue }
     listing = read_listing(edit input, index + 1) catch e {
@@ -55,6 +57,16 @@ pub fn read_word_list(text: Str) -> List<Listing> fails GrammarError {
   }
 
   listings
+}
+
+// Leaves out the characters that only guide the layout of text, or two names that look the same
+// could differ. Joiners are kept, since they change how a word looks.
+pub fn visible(text: Str) -> Text { unicode.split_where(text, is_invisible).join("") }
+
+fn is_invisible(c: Char) -> Bool {
+  c is '\u{ad}' | '\u{200b}' | '\u{2060}' | '\u{feff}'  // These allow or forbid a line break.
+    or c is '\u{61c}' | '\u{200e}' | '\u{200f}'  // These and the rest set the direction.
+    or c is '\u{202a}'..='\u{202e}' | '\u{2066}'..='\u{2069}'
 }
 
 fn scanner(line: Str) -> Scanner { scan.new(line, scan.Comments { line: "#" }) }

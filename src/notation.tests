@@ -50,3 +50,9 @@ test "a mistake in the word list is reported with its place" {
   expect word_list_error("a: A\n: N") == "word list, line 2: expected a word at column 1"
   expect read_word_list(each("dog:", "dog: N V")) fails GrammarError { part: :word_list, .. }
 }
+
+test "a character is left out only if Unicode says that it needn't be shown" {
+  all = List.filled_by(0x11_0000, code => Char.of(u32(code))).filter_map(c => c)
+  kept = Set.of(visible(all.map(c => "{c}").join("")).char_list())
+  expect all.all(c => kept.has(c) or unicode.is_default_ignorable(c))
+}

@@ -2,6 +2,7 @@
 
 import unicode
 import ./grammar { Grammar, push_entry }
+import ./notation { visible }
 
 // Each mark is one character.
 const opening_marks: List<Text> = ["(", "[", "\"", "“", "„", "«", "¿", "¡"]
@@ -12,7 +13,8 @@ const end_marks: List<Text> = [".", "!", "?"]  // Each of these is one byte.
 // end the sentence are dropped unless the grammar has them.
 pub fn split(grammar: Grammar, sentence: Str) -> List<Text> {
   var words = List<Text>()
-  for chunk in unicode.words(sentence) {
+  seen = visible(sentence)
+  for chunk in unicode.words(seen) {
     (start, end) = find_word(grammar, chunk, is_first: words.all(word => opening_marks.has(word)))
     for mark in chunk[..start].chars { words.push("{mark}") }
     words.push(chunk[start..end])
@@ -58,13 +60,14 @@ fn find_word(grammar: Grammar, chunk: Str, is_first: Bool) -> (Int, Int) {
 
 // Returns each word's entries.
 pub fn look_up(grammar: Grammar, words: [Text]) -> List<List<Size>> {
-  first = words.find_where(word => not opening_marks.has(word))
+  seen = words.map(word => visible(word))
+  first = seen.find_where(word => not opening_marks.has(word))
   List.filled_by(words.size, at => {
     is_first = at == first
     if at == words.size - 1 {
-      entries_at_end(grammar, words[at], is_first)
+      entries_at_end(grammar, seen[at], is_first)
     } else {
-      entries_at(grammar, words[at], is_first)
+      entries_at(grammar, seen[at], is_first)
     }
   })
 }

@@ -58,8 +58,9 @@ test "only the first word may have a capital that isn't listed" {
   expect entry_counts(each("MW", "DOG", "dOg")) == [0]
 }
 
-test "splitting loses nothing but spaces and final marks" (sentence: Text) {
+test "splitting loses nothing but spaces, invisible characters and final marks" (sentence: Text) {
   joined = split(small_grammar(), sentence).join("")
-  rest = unicode.words(sentence).join("").strip_prefix(joined) else panic("the words changed")
+  rest =
+    unicode.words(visible(sentence)).join("").strip_prefix(joined) else panic("the words changed")
   expect rest.chars.all(c => c is '.' | '!' | '?')
 }
