@@ -131,7 +131,7 @@ The proofs are about calls that return. Nothing proves that a call ends, or that
 **Only tested,** against slow models on thousands of random small grammars, which have quoted words,
 empty rules, entries with variables and repeated rules, and sentences of up to five words:
 - The outcome is right, so a correct sentence is accepted and never called a mistake.
-- Each consistent reading is returned once, and the count is right. About 3% of the sentences have too
+- Each consistent reading is returned once, and the count is right. Under 1% of the sentences have too
   many trees for the model to list, and for those only a few readings are looked at.
 - A mistake has exactly the fewest broken agreements. Each clash names the closest two words or rules
   that have to agree and don't, and the clashes are in order.

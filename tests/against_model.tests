@@ -53,7 +53,7 @@ fn compare_sentence(world: World, grammar: Grammar, words: [Text]) -> Seen {
 }
 
 fn compare_readings(world: World, words: [Text], readings: Readings) -> Seen {
-  trees = model.all_trees(world, words, 1000) catch _ {
+  consistent = model.consistent_trees(world, words, 200) catch _ {
     last = readings.get((readings.count() else Int.max_value()) - 1) else panic("it has no reading")
     for reading in readings.first_items(3) + [last] {
       _ = audit.expect_sound(world, words, reading, [])
@@ -62,7 +62,6 @@ fn compare_readings(world: World, words: [Text], readings: Readings) -> Seen {
     return :too_many_trees
   }
 
-  consistent = trees.filter(tree => model.fewest_broken(tree) == 0)
   found = readings.first_items(consistent.size + 1)
   expect readings.count() == consistent.size
   outlines = found.map(reading => audit.outline(reading, reading.root()))
@@ -92,6 +91,6 @@ test "it agrees with the model on a fixed run of grammars, which has every kind 
     for kind in compare(u64(seed)) { seen.increment(kind) }
   }
 
-  expect Seen.all.all(kind => seen[kind] >= 100)
-  expect seen[:too_many_trees] < seen.values().sum() / 25
+  expect Seen.all.all(kind => kind is :too_many_trees or seen[kind] >= 100)
+  expect 20 <= seen[:too_many_trees] < seen.values().sum() / 100
 }

@@ -1,5 +1,5 @@
-// A slow and obvious parser, written from the spec. It lists every tree with the features ignored,
-// and tries every value for every variable.
+// A slow and obvious parser, written from the spec. It builds every tree from smaller ones, and
+// tries every value for every variable.
 
 import ./worlds { Rule, Symbol, World }
 
@@ -8,67 +8,62 @@ import ./worlds { Rule, Symbol, World }
 // it.
 pub data Tree { outline: Text, entries: List<Text>, costs: List<(Map<Text, Text>, Int)> }
 
-pub fn fewest_broken(tree: Tree) -> Int {
-  tree.costs.map(((_, cost)) => cost).min() else panic("no values")
-}
+fn is_consistent(tree: Tree) -> Bool { tree.costs.any(((_, cost)) => cost == 0) }
 
 pub data TooManyTrees {}
 
-// It gives up once it has made this many trees and parts of trees.
-pub fn all_trees(world: World, words: [Text], effort: Int) -> List<Tree> fails TooManyTrees {
-  var search = Search { world, words, effort }
+// It gives up if there are more than this many ways to fill a rule's parts with some run of words.
+pub fn consistent_trees(world: World, words: [Text], most: Int) -> List<Tree> fails TooManyTrees {
+  var search = Search { world, words, most }
+  for start in reverse 0..=words.size {
+    for end in start..=words.size {
+      while search.find_more(start, end) {}
+    }
+  }
+
   search.trees("S", 0, words.size)
 }
 
-// The path has the rule, start and end of each phrase that's being searched for.
+// The consistent trees that have been found so far, by their category, start and end.
 type Search {
   world: World,
   words: List<Text>,
-  effort: Int,
-  path: List<(Int, Int, Int)> = [],
-  known: Map<(Text, Int, Int, List<Int>), List<Tree>> = Map(),
+  most: Int,
+  known: Map<(Text, Int, Int), List<Tree>> = Map(),
 }
 
-fn Search.spend(edit self) {
-  @effort -= 1
-  if @effort < 0 { fail TooManyTrees {} }
+fn Search.trees(self, category: Str, start: Int, end: Int) -> List<Tree> {
+  @known.get((Text(category), start, end)) else []
 }
 
-fn Search.trees(edit self, category: Str, start: Int, end: Int) -> List<Tree> {
-  in_use = @path.filter(step => step.1 == start and step.2 == end).map(step => step.0).sorted()
-  key = (Text(category), start, end, in_use)
-  if not @known.has(key) { @known[key] = @list_trees(category, start, end) }
-  @known[key]
-}
-
-fn Search.list_trees(edit self, category: Str, start: Int, end: Int) -> List<Tree> {
-  var found = List<Tree>()
+// Makes the trees of these words again from those that are known, and says whether there are more.
+fn Search.find_more(edit self, start: Int, end: Int) -> Bool {
+  var made = Map<Text, List<Tree>>()
   if end == start + 1 {
     for entry in @world.entries_of(@words[start]) {
-      if entry.category != category { continue }
+      outline = "{entry.category}@{start}"
       costs = costs_of(worlds.as_rule(entry), [])
-      found.push(Tree { outline: "{category}@{start}", entries: [worlds.written(entry)], costs })
+      tree = Tree { outline, entries: [worlds.written(entry)], costs }
+      made.get_or_insert(entry.category, []).push(tree)
     }
   }
 
-  for index, rule in copy @world.rules {
-    // A rule isn't used inside itself for the same words, or this would never end.
-    if rule.head.category != category or @path.has((index, start, end)) { continue }
-    @path.push((index, start, end))
+  for index, rule in @world.rules {
     for children in @rows(rule.body, start, end) {
       outline = "{index + 1}({children.map(child => child.outline).join(" ")})"
       entries = children.flat_map(child => child.entries)
-      found.push(Tree { outline, entries, costs: costs_of(rule, children) })
+      tree = Tree { outline, entries, costs: costs_of(rule, children) }
+      if is_consistent(tree) { made.get_or_insert(rule.head.category, []).push(tree) }
     }
-
-    _ = @path.pop()
   }
 
-  found
+  has_more = made.any((category, trees) => trees.size > @trees(category, start, end).size)
+  for category, trees in made { @known[(copy category, start, end)] = trees }
+  has_more
 }
 
 // Returns every way to cover the words with a tree for each of the parts.
-fn Search.rows(edit self, parts: [Symbol], start: Int, end: Int) -> List<List<Tree>> {
+fn Search.rows(self, parts: [Symbol], start: Int, end: Int) -> List<List<Tree>> {
   var found = List<List<Tree>>()
   if parts.is_empty() {
     if start == end { found.push([]) }
@@ -80,7 +75,7 @@ fn Search.rows(edit self, parts: [Symbol], start: Int, end: Int) -> List<List<Tr
     if rests.is_empty() { continue }
     for first in @trees(parts[0].category, start, middle) {
       for rest in rests {
-        @spend()
+        if found.size == @most { fail TooManyTrees {} }
         found.push([first] + rest)
       }
     }
