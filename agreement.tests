@@ -174,3 +174,14 @@ test "a character that can't be seen doesn't make one feature or value into two"
   expect Grammar(rule, "dog: N[\u{200b}num=sg]\n{verbs}").parse("dog bark") is :mistake(_)
   expect Grammar(rule, "dog: N[num=sg\u{200e}]\n{verbs}").parse("dog barks") is :accepted(_)
 }
+
+test "a grammar can have both a subject that's left out and a phrase that begins with itself" {
+  latin = """
+    S -> NP[case=nom] V
+    NP[case=?c] -> N[case=?c] | NP[case=?c] NP[case=gen]
+    NP[case=nom] -> ()
+    """
+  grammar = Grammar(latin, "filia: N[case=nom]\nregis: N[case=gen]\ncantat: V")
+  expect grammar.parse(each("Cantat.", "Filia regis cantat.")) is :accepted(readings)
+    and readings.count() == 1
+}
