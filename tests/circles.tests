@@ -47,7 +47,6 @@ fn used_inside(all: [Instance], empty: Set<Phrase>, outermost: Instance) -> Set<
   found
 }
 
-// The package doesn't consider values that arrive through variables.
 fn without_variables(rule: Rule) -> Rule {
   Rule { head: fixed_only(rule.head), body: rule.body.map(part => fixed_only(part)) }
 }
@@ -65,21 +64,22 @@ fn bare(symbol: Symbol) -> Symbol { Symbol { ..symbol, features: Map() } }
 type Seen = no_circle | broken_by_values | broken_only_by_variables | circular
 
 fn compare(world: World) -> Seen {
-  is_circular = not lines_in_circles(world.rules).is_empty()
-  to_refuse = lines_in_circles(world.rules.map(rule => without_variables(rule)))
+  in_circles = lines_in_circles(world.rules)
   _ = Grammar(worlds.rules_text(world), worlds.word_list_text(world)) catch e {
-    expect e.part == :rules and to_refuse.has(e.line)
+    expect e.part == :rules and in_circles.has(e.line)
     expect e.message.starts_with(
       "{world.rules[e.line - 1].head.category} can be made of just itself"
     )
-    return if is_circular { :circular } else { :broken_only_by_variables }
+    return :circular
   }
 
-  expect not is_circular and to_refuse.is_empty()
+  expect in_circles.is_empty()
   if lines_in_circles(world.rules.map(rule => without_features(rule))).is_empty() {
     :no_circle
-  } else {
+  } else if lines_in_circles(world.rules.map(rule => without_variables(rule))).is_empty() {
     :broken_by_values
+  } else {
+    :broken_only_by_variables
   }
 }
 
