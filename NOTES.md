@@ -22,9 +22,8 @@
    share.
 
 ## Other rules
-- A circle of rules that uses up no word is refused unless two rules in a row fix different values,
-  as `N[bar=1] -> N[bar=0]` does. A part counts as empty only if a rule with no conflicting value can
-  make it so. A value that arrives through a variable isn't considered.
+- A circle of rules that uses up no word is refused just if some values let it go round for ever,
+  whether or not any word has them. So `N[bar=1] -> N[bar=0]` is allowed.
 - A rule or an entry that's written twice counts once, even if its variables have other names.
 - If several words share the value on one side of a clash, the two closest in the sentence are named.
   A word is named in preference to a phrase, and a phrase to a rule.

@@ -65,8 +65,8 @@ Each line has one rule or listing, and `#` begins a comment. A sentence is what 
 | `<number>: Num[num=pl]` | Any numeral, such as 12 or -2.5. Adding `1: Num[num=sg]` makes an exception. |
 
 `Grammar(rules, word_list)` fails with a `GrammarError`, which has the line, if the text is
-malformed, if a rule uses a category that has no rule and no word, or if rules go round in a circle
-without using up a word. It can't catch a misspelled feature, since that just agrees with anything.
+malformed, if a rule uses a category that has no rule and no word, or if rules can go round in a
+circle for ever without using up a word. It can't catch a misspelled feature, since that just agrees with anything.
 
 ## Parsing
 
@@ -138,7 +138,7 @@ empty rules, entries with variables and repeated rules, and sentences of up to f
 - A reading shows just the values that its words and rules give it.
 - A sentence that doesn't parse is stuck at the right word, with the right categories expected.
 - A grammar with a circle is refused, and the line is that of a rule in a circle. Any other is
-  accepted, unless only values that arrive through variables keep its rules from being a circle.
+  accepted.
 
 Errors in the notation, splitting sentences, capitals, numerals, accents and unknown words are tested
 by examples.

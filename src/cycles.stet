@@ -2,66 +2,103 @@
 // They would give a sentence endless readings.
 
 import graph { Graph }
-import ./grammar { Category, Rule, Symbol }
+import ./bindings { Bindings }
+import ./chart { NoContext }
+import ./grammar { Rule }
 
-// Returns the rules of one such circle, if there is one. Two rules that fix different values can't
-// follow each other, so N[bar=1] -> N[bar=0] isn't a circle. Variables are taken to allow anything.
-pub fn find_cycle(categories: [Category], rules: [Rule]) -> List<Size>? {
-  empty_heads = heads_of_empty_phrases(categories, rules)
-  successors = rules.map(rule => {
-    var next = List<Int>()
-    for part in parts_that_can_stand_alone(rule, empty_heads) {
-      for id in categories[part.category].rules {
-        if could_agree(part, rules[id].head) { next.push(id) }
+// For each category, the features that its phrases of no words can have.
+type EmptyPhrases = List<Set<Bindings>>
+
+// A phrase that this rule can make, with these features.
+data Phrase { rule: Size, features: Bindings }
+
+// Returns the rules of one such circle, from the outside in, if there is one. The rules are applied
+// as the parser applies them, so N[bar=1] -> N[bar=0] isn't a circle.
+pub fn find_cycle(category_count: Size, rules: [Rule]) -> List<Size>? {
+  empty = empty_phrases(category_count, rules)
+
+  // Each rule that can have all of its words in one part starts out with its variables free, which
+  // allows whatever any values would.
+  var phrases = Set<Phrase>(), uses = List.filled(category_count, List<(Size, Size)>())
+  for id, rule in rules {
+    for position in parts_that_can_stand_alone(rule, empty) {
+      uses[rule.body[position].category].push((id, position))
+      phrases.add(Phrase { rule: id, features: head_of(rule, Bindings.begin(rule)) })
+    }
+  }
+
+  // For each phrase, those that can be made of just it. There are only so many, so if that can go
+  // on for ever, it comes back to one of them.
+  var outer = List<List<Int>>()
+  while outer.size < phrases.size {
+    inner = copy phrases.key_at(outer.size)
+    var made = List<Int>()
+    for (id, position) in uses[rules[inner.rule].head.category] {
+      var parts = empty_parts(rules[id], empty)
+      parts[position] = [inner.features]
+      for features in heads_made(rules[id], parts) {
+        phrase = Phrase { rule: id, features }
+        phrases.add(phrase)
+        made.push(phrases.position(phrase) else panic("the phrase was just added"))
       }
     }
 
-    next
-  })
+    outer.push(made)
+  }
 
-  _ = Graph.of_lists(successors).reverse_toposort() catch cycle {
-    return cycle.nodes.map(id => Size(id))
+  _ = Graph.of_lists(outer).reversed().reverse_toposort() catch cycle {
+    return cycle.nodes.map(id => phrases.key_at(Size(id)).rule)
   }
 
   none
 }
 
-// Returns, for each category, the heads of its rules that can be made of no words.
-fn heads_of_empty_phrases(categories: [Category], rules: [Rule]) -> List<List<Symbol>> {
-  var empty_heads = List.filled(categories.size, List<Symbol>())
-  while rules.first_where(rule => adds_empty_head(rule, empty_heads)) is some(rule) {
-    empty_heads[rule.head.category].push(rule.head)
+fn empty_phrases(category_count: Size, rules: [Rule]) -> EmptyPhrases {
+  var empty = EmptyPhrases.filled(category_count, Set()), has_grown = true
+  while has_grown {
+    has_grown = false
+    for rule in rules {
+      if rule.origin is :entry or rule.body.any(part => empty[part.category].is_empty()) {
+        continue
+      }
+
+      for features in heads_made(rule, empty_parts(rule, empty)) {
+        if empty[rule.head.category].add(features) { has_grown = true }
+      }
+    }
   }
 
-  empty_heads
+  empty
 }
 
-fn adds_empty_head(rule: Rule, empty_heads: [List<Symbol>]) -> Bool {
-  rule.origin is :line(_)
-    and not empty_heads[rule.head.category].has(rule.head)
-    and rule.body.all(part => can_be_empty(part, empty_heads))
-}
-
-fn can_be_empty(part: Symbol, empty_heads: [List<Symbol>]) -> Bool {
-  empty_heads[part.category].any(head => could_agree(part, head))
-}
-
-// Returns the parts that can cover all of the rule's words, because the others can be empty.
-fn parts_that_can_stand_alone(rule: Rule, empty_heads: [List<Symbol>]) -> List<Symbol> {
-  with_words = rule.body.filter(part => not can_be_empty(part, empty_heads))
+// Returns the positions of the parts that may cover all of the rule's words, since each of the
+// others is of a category that can be empty.
+fn parts_that_can_stand_alone(rule: Rule, empty: EmptyPhrases) -> List<Size> {
+  all = List.filled_by(rule.body.size, position => Size(position))
+  with_words = all.filter(position => empty[rule.body[position].category].is_empty())
   match with_words.size {
-    0 => rule.body
+    0 => all
     1 => with_words
     else => []
   }
 }
 
-fn could_agree(part: Symbol, head: Symbol) -> Bool {
-  for slot, term in part.terms {
-    if term is :value(wanted) and head.terms[slot] is :value(given) and wanted != given {
-      return false
-    }
+fn empty_parts(rule: Rule, empty: EmptyPhrases) -> List<List<Bindings>> {
+  rule.body.map(part => empty[part.category].keys())
+}
+
+// Returns the features that the rule's head can have, given those that each of its parts can.
+fn heads_made(rule: Rule, parts: [List<Bindings>]) -> List<Bindings> {
+  var known = Set.of([Bindings.begin(rule)])
+  for position, choices in parts {
+    known = Set.of(known.keys().flat_map(so_far => {
+      choices.filter_map(choice => so_far.advance(rule, position, choice)?.features)
+    }))
   }
 
-  true
+  known.map(variables => head_of(rule, variables))
+}
+
+fn head_of(rule: Rule, variables: Bindings) -> Bindings {
+  variables.finish(rule, NoContext {})[0].features
 }

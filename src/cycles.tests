@@ -34,3 +34,15 @@ test "a part isn't taken for empty if it needs a value that no empty phrase has"
   expect Grammar(rules, "w: W\nthis: Det[num=sg]") succeeds
   expect Grammar(rules.replace("num=sg", "num=pl"), "w: W") fails GrammarError { line: 1, .. }
 }
+
+test "a rule may be used inside itself for the same words, if its values make that end" {
+  expect Grammar("S[a=done, b=?x] -> S[a=?x, b=more] | W", "w: W") succeeds
+  expect Grammar("S[a=?y, b=?x] -> S[a=?x, b=?y] | W", "w: W") fails GrammarError { line: 1, .. }
+}
+
+test "the rules of a circle are named from the outside in" {
+  expect Grammar("S -> A | W\nA -> B\nB -> S", "w: W") fails GrammarError {
+    message: "S can be made of just itself (S -> A -> B -> S), so its readings would never end",
+    ..,
+  }
+}

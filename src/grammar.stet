@@ -232,7 +232,7 @@ fn Grammar.refuse_undefined_categories(self) {
 }
 
 fn Grammar.refuse_cycles(self) {
-  cycle = cycles.find_cycle(@categories, @rules) else return
+  cycle = cycles.find_cycle(@categories.size, @rules) else return
   :line(line) = @rules[cycle[0]].origin else panic("an entry has no parts, so it's in no cycle")
   names = cycle.map(id => @categories[@rules[id].head.category].name)
   path = "{names.join(" -> ")} -> {names[0]}"
