@@ -64,3 +64,9 @@ test "splitting loses nothing but spaces, invisible characters and final marks" 
     unicode.words(visible(sentence)).join("").strip_prefix(joined) else panic("the words changed")
   expect rest.chars.all(c => c is '.' | '!' | '?')
 }
+
+test "a first word may have a capital after its listed mark, or one that's Turkish" {
+  grammar = Grammar("S -> W", "¿qué? 'tis iyi ışık: W")
+  sentence = each("¿Qué?", "'Tis", "İyi", "Işık")
+  expect look_up(grammar, split(grammar, sentence)).map(entries => entries.size) == [1]
+}
