@@ -2,6 +2,7 @@
 
 import agreement { Grammar }
 import random
+import unicode
 
 const stems: List<Text> = ["in", "1", "(a)", "l'eau"]
 const endings: List<Text> = ["", ".", "!", "?", "..", "?!", "..."]
@@ -36,4 +37,30 @@ test "a word keeps its listed mark anywhere but at the end, and if the grammar h
 
 test "a word that a caller has split off with its mark still has to be listed with it" {
   expect Grammar("S -> W", "in: W").parse_words(["in."]) is :unknown_words(_)
+}
+
+// Returns each small letter with its capital. Turkish pairs the two kinds of i in its own way.
+fn alphabets() -> List<(Char, Char)> {
+  capitals = List
+    .filled_by(0x2_0000, code => Char.of(u32(code)))
+    .filter_map(c => c)
+    .filter(c => unicode.category(c) is :uppercase_letter | :titlecase_letter)
+  capitals.map(c => (unicode.lower_char(c), c)).filter(((small, c)) => small != c)
+    + [('i', 'İ'), ('ı', 'I')]
+}
+
+test "a listed word is found with a capital in any alphabet, but only if it's first" {
+  before = each("", "¿", "(«", "'", "’", "‘")
+  for (small, capital) in alphabets() {
+    grammar = Grammar(`S -> W | "go" W`, "{before}{small}é: W[id=it]")
+    typed = "{before}{capital}é"
+    expect last_ids(grammar, "{typed}.") == ["it"]
+      and last_ids(grammar, unicode.nfd(typed)) == ["it"]
+    expect grammar.parse("go {typed}") is :unknown_words(_)
+  }
+}
+
+test "a capital that isn't the word's first letter, or that follows a digit or a symbol, counts" {
+  expect Grammar("S -> W", "mw 5g °c 'tis: W").parse(each("mW", "MW", "5G", "°C", "'tIs", "'TIS"))
+    is :unknown_words(_)
 }
