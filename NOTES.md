@@ -35,7 +35,9 @@
   features ignored. So a rule that can never be finished, such as `A -> W A` alone, makes no word fit.
 - Unknown words are reported before anything else, and all at once.
 - Case matters, except that a first word whose only capital is its first letter also has the entries
-  of its lower-case form. An accent matches whether it's typed as one character or two.
+  of its lower-case form. Opening marks and apostrophes may come before that letter, but digits and
+  symbols may not. `I` stands for both `i` and Turkish `ı`.
+- An accent matches whether it's typed as one character or two.
 - `( [ " “ „ « ¿ ¡` are split off a word's front and `. , ; : ! ? … ) ] " ” “ »` off its end, apart from
   those that it's listed with. They're then words that the grammar has to have. Apostrophes and hyphens
   are never split off.

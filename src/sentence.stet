@@ -92,15 +92,25 @@ fn entries_at_end(grammar: Grammar, word: Str, is_first: Bool) -> List<Size> {
 // in a word with more capitals, since mW and MW are different units.
 fn entries_at(grammar: Grammar, word: Str, is_first: Bool) -> List<Size> {
   var entries = grammar.entries_of(word)
-  if is_first
-      and word.chars.list().count(c => unicode.is_upper(c)) == 1
-      and starts_with_capital(word) {
-    for entry in grammar.entries_of(unicode.lower(word)) {
-      push_entry(grammar.rules, edit entries, entry)
-    }
+  if not is_first { return entries }
+
+  for form in lower_case_forms(unicode.nfc(word)) {
+    for entry in grammar.entries_of(form) { push_entry(grammar.rules, edit entries, entry) }
   }
 
   entries
 }
 
-fn starts_with_capital(word: Str) -> Bool { word.chars.first() is some(c) and unicode.is_upper(c) }
+// Returns nothing unless the word's only capital begins it, after any opening marks or apostrophes.
+fn lower_case_forms(word: Str) -> List<Text> {
+  (marks, letters) =
+    unicode.split_prefix_where(word, c => c is '\'' | '‘' | '’' or opening_marks.has("{c}"))
+  first = letters.chars.first() else return []
+  rest = letters[first.utf8_size()..]
+  if not is_capital(first) or rest.chars.any(c => is_capital(c)) { return [] }
+
+  usual = "{marks}{unicode.lower_char(first)}{rest}"
+  if first == 'I' { [usual, "{marks}ı{rest}"] } else { [usual] }  // In Turkish it has no dot.
+}
+
+fn is_capital(c: Char) -> Bool { unicode.lower_char(c) != c }
