@@ -9,7 +9,20 @@
 - **What if a sentence has endless readings?** Rules such as `A -> B` and `B -> A` would give it
   those, so such a grammar is refused when it's read.
 - **Should a rule that can never be finished be refused?** `Adjs -> Adjs Adj` with no other way to make
-  `Adjs` is most likely a slip. For now the grammar is accepted, and that rule is never used.
+  `Adjs` is most likely a slip. For now the grammar is accepted, and that rule is never used. The same
+  goes for a rule that nothing leads to, such as `Vp -> V NP` in place of `VP`.
+- **Should a name that's likely misspelled be refused?** With `dog: N[nmu=sg]`, or `?m` in place of one
+  `?n`, "dog bark" is accepted with no warning. Refusing a feature that no rule mentions, or a variable
+  that's used once, would catch that. But callers can use both to carry a meaning, so they're allowed.
+- **Should a word that's listed with a mark be tried without it everywhere?** Only the last word is,
+  and only if the grammar doesn't have that mark. So with `in.` listed and a rule that ends in `"."`,
+  neither "Turn it in." nor "Move 3 in." parses. Nor does "wait..." find a listed `...` without a space
+  before it. Trying every split would mend these, but a sentence would no longer have one list of words.
+- **Should `’` match `'`, and "L'Italie" match `l'Italie`?** Both are reported as unknown unless they're
+  listed too. Phones type the first, and the second has two capitals, like the unit MW.
+- **Are two entries that come out the same two readings?** `fish: N | N[num=sg]` gives two where a rule
+  needs `num=sg`, and they look alike. The alternative is to drop an entry that another one covers.
+- **Should a parse have a limit of its own?** It has none, on time or on memory. README.md has figures.
 
 ## Rules that must always hold
 1. In an accepted reading, each variable has one value throughout its rule.

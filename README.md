@@ -97,7 +97,10 @@ With a small German grammar of four features, a sentence of 20 words takes under
 one of 300 words with 149 clashes about 30 ms. Time can grow with the cube of a sentence's length, and
 exponentially with the number of features when words and rules are both very ambiguous. A grammar
 that allowed every bracketing took 10 s on 30 random words, each with three entries of four
-features. Nothing is limited, so give sentences from strangers a CPU limit with `tasks.isolated`.
+features. A list of 3,000 words took 5 s and 2 GB under `L -> W L | W`, so write a long one as
+`L -> L W | W`, which is linear. Reading a grammar can be exponential too, if many parts of one rule
+can each be empty with different values: 16 such parts took a second. Nothing is limited, so give
+sentences or grammars from strangers a CPU limit with `tasks.isolated`.
 
 ## What's proved, and what isn't
 
@@ -106,9 +109,9 @@ The proofs are about calls that return. Nothing proves that a call ends, or that
 **Proved:**
 - A rule of any length applies to its parts just if each of its variables can have one value that
   suits all of them. The phrase then offers just the features that such values give its head, and a
-  feature with no value agrees with anything ([proved.stet](proved.stet)). This takes for granted that
-  the rule and its parts are numbered alike, which is proved for one symbol at a time and tested for a
-  whole grammar.
+  feature with no value agrees with anything ([proved.stet](proved.stet)). That's about rules in the
+  parser's own form. Turning your text into that form, and finding each word's entries, are only
+  tested. That includes giving no value to a feature that you leave out.
 - Every way of making a phrase that the parser records is made of those same steps, from parts of the
   right categories that cover its words in order. That includes the ways behind readings that are
   only counted. That it misses no way, and records none twice, is only tested.
@@ -140,5 +143,6 @@ empty rules, entries with variables and repeated rules, and sentences of up to f
 - A grammar with a circle is refused, and the line is that of a rule in a circle. Any other is
   accepted.
 
-Errors in the notation, splitting sentences, capitals, numerals, accents and unknown words are tested
-by examples.
+A first word's capital is tested for every capital letter, and final marks and invisible characters on
+random word lists. Errors in the notation, the rest of splitting, numerals, accents and unknown words
+are tested by examples.
