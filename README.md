@@ -98,9 +98,9 @@ one of 300 words with 149 clashes about 30 ms. Time can grow with the cube of a 
 exponentially with the number of features when words and rules are both very ambiguous. A grammar
 that allowed every bracketing took 10 s on 30 random words, each with three entries of four
 features. A list of 3,000 words took 5 s and 2 GB under `L -> W L | W`, so write a long one as
-`L -> L W | W`, which is linear. Reading a grammar can be exponential too, if many parts of one rule
-can each be empty with different values: 16 such parts took a second. Nothing is limited, so give
-sentences or grammars from strangers a CPU limit with `tasks.isolated`.
+`L -> L W | W`. Reading a grammar can be exponential too, if many parts of one rule can each be empty
+with different values: 16 such parts took a second. Nothing is limited, so give sentences or grammars
+from strangers a CPU limit with `tasks.isolated`.
 
 ## What's proved, and what isn't
 
