@@ -1,13 +1,6 @@
 # Notes
 
 ## Open questions about the spec
-- **What is one broken agreement?** Here it's one feature of one part that differs from what its
-  rule has for it. So in "this dogs barks" only "dogs" is out of step, which counts once, though it
-  disagrees with two words. A word that's wrong in both number and gender counts twice.
-- **What if there's no second word?** A rule can fix a value itself, as in `VP -> V NP[case=acc]`.
-  If no word has that value, the clash names the rule or its phrase in place of a word.
-- **What if a sentence has endless readings?** Rules such as `A -> B` and `B -> A` would give it
-  those, so such a grammar is refused when it's read.
 - **Should a rule that can never be finished be refused?** `Adjs -> Adjs Adj` with no other way to make
   `Adjs` is most likely a slip. For now the grammar is accepted, and that rule is never used. The same
   goes for a rule that nothing leads to, such as `Vp -> V NP` in place of `VP`.
@@ -20,9 +13,6 @@
   before it. Trying every split would mend these, but a sentence would no longer have one list of words.
 - **Should `’` match `'`, and "L'Italie" match `l'Italie`?** Both are reported as unknown unless they're
   listed too. Phones type the first, and the second has two capitals, like the unit MW.
-- **Are two entries that come out the same two readings?** `fish: N | N[num=sg]` gives two where a rule
-  needs `num=sg`, and they look alike. The alternative is to drop an entry that another one covers.
-- **Should a parse have a limit of its own?** It has none, on time or on memory. README.md has figures.
 
 ## Rules that must always hold
 1. In an accepted reading, each variable has one value throughout its rule.
@@ -35,9 +25,18 @@
    share.
 
 ## Other rules
-- A circle of rules that uses up no word is refused just if some values let it go round for ever,
-  whether or not any word has them. So `N[bar=1] -> N[bar=0]` is allowed.
+- One broken agreement is one feature of one part that differs from what its rule has for it. So in
+  "this dogs barks" only "dogs" is out of step, which counts once, though it disagrees with two
+  words. A word that's wrong in both number and gender counts twice.
+- A rule can fix a value itself, as in `VP -> V NP[case=acc]`. If no word has that value, the clash
+  names the rule or its phrase in place of a second word.
+- A grammar that would give a sentence endless readings, as `A -> B` and `B -> A` would, is refused
+  when it's read. A circle of rules that uses up no word is refused just if some values let it go
+  round for ever, whether or not any word has them. So `N[bar=1] -> N[bar=0]` is allowed.
 - A rule or an entry that's written twice counts once, even if its variables have other names.
+- Two entries that only come out alike are two readings. `fish: N | N[num=sg]` gives two where a rule
+  needs `num=sg`, and they look the same.
+- There's no limit on time or memory.
 - If several words share the value on one side of a clash, the two closest in the sentence are named.
   A word is named in preference to a phrase, and a phrase to a rule.
 - If several readings tie for the fewest broken agreements, one is returned, the same one each time.
