@@ -1,8 +1,9 @@
 // Text that's pasted, or written from right to left, has characters that nobody can see. A grammar
 // or a sentence should mean what it looks like.
 
-import agreement { Grammar, Outcome }
+import agreement { Grammar }
 import random { Rng }
+import ./outcomes { verdict }
 import ./worlds
 
 // A soft hyphen, a zero-width space, a word joiner, a byte order mark and the direction marks.
@@ -20,20 +21,6 @@ fn sprinkled(edit rng: Rng, text: Str) -> Text {
 
   if rng.chance(0.5) { out.push_char(chars[rng.below(chars.size)]) }
   out
-}
-
-fn described(outcome: Outcome) -> Text {
-  match outcome {
-    :accepted(readings) => "{readings.count() else -1} {readings.first()}"
-    :mistake(mistake) => "{mistake} {mistake.reading}"
-    :no_parse(stuck) => "{stuck}"
-    :unknown_words(unknown) => "{unknown}"
-  }
-}
-
-fn verdict(rules: Str, word_list: Str, sentence: Str) -> Text {
-  grammar = Grammar(rules, word_list) catch e { return "{e}" }
-  described(grammar.parse(sentence))
 }
 
 test "invisible characters change nothing, in the rules, the word list or a sentence" (seed: u64) {

@@ -131,6 +131,21 @@ fn respelled(symbol: Symbol) -> Symbol {
   Symbol { ..symbol, features: Map.of_pairs(pairs.reversed()) }
 }
 
+// Gives each word another spelling wherever it's listed or quoted. The result is only for writing
+// out, since the models know just the usual words.
+pub fn with_spellings(world: World, spell: fn(Str) -> Text) -> World {
+  rules = world.rules.map(rule => {
+    body = rule.body.map(part => {
+      word = quoted_words.first_where(word => part == quoted(word)) else return copy part
+      quoted(spell(word))
+    })
+
+    Rule { ..rule, body }
+  })
+
+  World { rules, entries: Map.of_pairs(world.entries.map((word, all) => (spell(word), copy all))) }
+}
+
 pub fn rules_text(world: World) -> Text {
   world.rules
     .map(rule => {
