@@ -7,10 +7,6 @@
 - **Should a name that's likely misspelled be refused?** With `dog: N[nmu=sg]`, or `?m` in place of one
   `?n`, "dog bark" is accepted with no warning. Refusing a feature that no rule mentions, or a variable
   that's used once, would catch that. But callers can use both to carry a meaning, so they're allowed.
-- **Should a word that's listed with a mark be tried without it everywhere?** Only the last word is,
-  and only if the grammar doesn't have that mark. So with `in.` listed and a rule that ends in `"."`,
-  neither "Turn it in." nor "Move 3 in." parses. Nor does "wait..." find a listed `...` without a space
-  before it. Trying every split would mend these, but a sentence would no longer have one list of words.
 - **Should `’` match `'`, and "L'Italie" match `l'Italie`?** Both are reported as unknown unless they're
   listed too. Phones type the first, and the second has two capitals, like the unit MW.
 
@@ -19,10 +15,12 @@
 2. A feature that a word leaves unspecified agrees with anything.
 3. A sentence is called an agreement mistake only if it would parse with the features ignored, and
    has no consistent reading.
-4. A correct sentence is accepted, and I get each of its consistent readings, once.
+4. A correct sentence is accepted, and I get each of its consistent readings, once. If its final mark
+   allows several splits, those are the readings of the first split that has any.
 5. No reading of a mistaken sentence breaks fewer agreements than the one that I'm shown.
 6. The two words that I'm told clash really have different values for something that they have to
    share.
+7. `parse(text)` gives just what `parse_words(split(text))` gives.
 
 ## Other rules
 - One broken agreement is one feature of one part that differs from what its rule has for it. So in
@@ -55,6 +53,8 @@
   are never split off.
 - A last word that's listed with a final `.`, `!` or `?` also has the entries that it has without that
   mark, unless the grammar has the mark as a word. So "in." can be "in" there. Its text keeps the mark.
+- Of a last word's three splits, the one that's stuck latest is the one with the greatest `position`.
+  Only the one final mark is split off, so a listed `no!.` is tried as `no!` `.` but not `no` `!` `.`.
 - Soft hyphens, zero-width spaces, word joiners, byte order marks and direction marks are ignored, in
   a grammar and in a sentence. Zero-width joiners and non-joiners count, since they change a spelling.
 - A numeral is ASCII digits with an optional sign, and single dots or commas between the digits.

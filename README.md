@@ -72,7 +72,15 @@ circle for ever without using up a word. It can't catch a misspelled feature, si
 
 `grammar.parse(text)` splits the text at spaces and punctuation, drops a final `.`, `!` or `?` that
 the grammar doesn't have, and lets the first word have a capital. `grammar.split(text)` returns those
-words, and every position counts them from 0. `grammar.parse_words(words)` takes your own split.
+words, and every position counts them from 0. `grammar.parse_words(words)` takes your own split,
+and never changes it.
+
+If the last word is listed with a final `.`, `!` or `?` that the grammar also has as a word, three
+splits are tried: `in.`, then `in` `.`, then `in.` `.`. The best one answers: an accepted sentence,
+then the mistake with the fewest clashes, then the sentence that's stuck latest, then unknown words. A
+tie goes to the earlier split. Readings come from that split alone, even if another has some too, and
+`split` returns its words. Marks elsewhere are split in just one way. So a listed `in.` keeps its dot
+in the middle of a text, and "wait..." doesn't find a listed `...` without a space before it.
 
 | Outcome | What it has |
 |-|-|
@@ -99,8 +107,9 @@ exponentially with the number of features when words and rules are both very amb
 that allowed every bracketing took 10 s on 30 random words, each with three entries of four
 features. A list of 3,000 words took 5 s and 2 GB under `L -> W L | W`, so write a long one as
 `L -> L W | W`. Reading a grammar can be exponential too, if many parts of one rule can each be empty
-with different values: 16 such parts took a second. Nothing is limited, so give sentences or grammars
-from strangers a CPU limit with `tasks.isolated`.
+with different values: 16 such parts took a second. A sentence with three splits is parsed up to three
+times, even by `split`. Nothing is limited, so give sentences or grammars from strangers a CPU limit
+with `tasks.isolated`.
 
 ## What's proved, and what isn't
 
@@ -123,6 +132,9 @@ The proofs are about calls that return. Nothing proves that a call ends, or that
   result passes only if no choice of values would make it the cheaper one. Settling a variable that's
   passed up as two features, adding up the steps and choosing the final values are only tested, so
   "fewest" as a whole is too.
+- `parse(text)` gives just what `parse_words(split(text))` gives. Of the splits that are tried, the
+  first with the best rank answers, and if any of them is accepted, so is the sentence. Finding those
+  splits, and the order of the other ranks, are only tested.
 
 **Checked as it runs,** with a panic if it fails:
 - Whenever a sentence is accepted, its first reading is checked, even if you look only at the outcome
@@ -142,6 +154,7 @@ empty rules, entries with variables and repeated rules, and sentences of up to f
 - A sentence that doesn't parse is stuck at the right word, with the right categories expected.
 - A grammar with a circle is refused, and the line is that of a rule in a circle. Any other is
   accepted.
+- A sentence whose last word has three splits is answered by the best of them.
 
 A first word's capital is tested for every capital letter, and final marks and invisible characters on
 random word lists. Errors in the notation, the rest of splitting, numerals, accents and unknown words

@@ -50,12 +50,59 @@ pub fn Grammar.new(rules: Str, word_list: Str) -> Grammar fails GrammarError {
 }
 
 // Parses a sentence as a person would write it, with a capital and a full stop or without them.
-pub fn Grammar.parse(self, text: Str) -> Outcome { @parse_words(@split(text)) }
+pub fn Grammar.parse(self, text: Str) -> Outcome {
+  claim identical(result, @parse_words(@split(text)))
 
-// Returns the words that `parse` sees, which are what the positions in its outcome count.
-pub fn Grammar.split(self, text: Str) -> List<Text> { sentence.split(@compiled.value, text) }
+  (_, outcome) = @best_of(sentence.splits(@compiled.value, text))
+  outcome
+}
 
-// Parses a sentence that has already been split into words.
+// Returns the words that `parse` sees, which are what the positions in its outcome count. If a last
+// word such as "in." can be split in several ways, it has to parse them to choose.
+pub fn Grammar.split(self, text: Str) -> List<Text> {
+  splits = sentence.splits(@compiled.value, text)
+  if splits.size == 1 { splits[0] } else { splits[@best_of(splits).0] }
+}
+
+// Returns the position of the split with the best outcome, and that outcome.
+fn Grammar.best_of(self, splits: [List<Text>]) -> (Size, Outcome) {
+  require not splits.is_empty()
+
+  claim result.0 < splits.size and identical(result.1, @parse_words(splits[result.0]))
+
+  // No split does better, and none before it does as well.
+  claim every words in splits { rank(result.1) <= rank(@parse_words(words)) }
+  claim every words in splits[..result.0] { rank(result.1) < rank(@parse_words(words)) }
+
+  // Whatever the ranks are, a sentence that can be read correctly is never marked wrong.
+  claim every words in splits {
+    if @parse_words(words) is :accepted(_) { result.1 is :accepted(_) }
+  }
+
+  var best: Size = 0, outcome = @parse_words(splits[0])
+  for at in 1..splits.size {
+    if outcome is :accepted(_) { break }
+    other = @parse_words(splits[at])
+    if rank(other) < rank(outcome) {
+      best = at
+      outcome = other
+    }
+  }
+
+  (best, outcome)
+}
+
+// A lower rank is better.
+fn rank(outcome: Outcome) -> (Int, Int) {
+  match outcome {
+    :accepted(_) => (0, 0)
+    :mistake(mistake) => (1, mistake.clashes.size)
+    :no_parse(stuck) => (2, -stuck.position)
+    :unknown_words(_) => (3, 0)
+  }
+}
+
+// Parses a sentence that has already been split into words, and never changes that split.
 pub fn Grammar.parse_words(self, words: [Text]) -> Outcome {
   // No edit can skip the checks.
   claim if result is :accepted(_) { checked.consistent returned _ }

@@ -9,9 +9,23 @@ const opening_marks: List<Text> = ["(", "[", "\"", "“", "„", "«", "¿", "¡
 const closing_marks: List<Text> = [".", ",", ";", ":", "!", "?", "…", ")", "]", "\"", "”", "“", "»"]
 const end_marks: List<Text> = [".", "!", "?"]  // Each of these is one byte.
 
+// Returns each way to split the sentence, with the usual one first. If the last word is listed with
+// a final mark that's a word too, the mark may also be just the sentence's, or serve them both.
+pub fn splits(grammar: Grammar, sentence: Str) -> List<List<Text>> {
+  words = split(grammar, sentence)
+  last = words.last() else return [words]
+
+  // `split` leaves a mark on a word only if it's listed that way.
+  mark: Text = last.last_bytes(1)
+  if not end_marks.has(mark) or last == mark or is_dropped_at_end(grammar, mark) { return [words] }
+
+  bare: Text = last.trim_suffix(mark)
+  [words, words[..words.size - 1] + [bare, mark], words + [mark]]
+}
+
 // Punctuation is split off a word unless the word is listed with it, as "etc." might be. Marks that
 // end the sentence are dropped unless the grammar has them.
-pub fn split(grammar: Grammar, sentence: Str) -> List<Text> {
+fn split(grammar: Grammar, sentence: Str) -> List<Text> {
   var words = List<Text>()
   seen = visible(sentence)
   for chunk in unicode.words(seen) {

@@ -29,7 +29,7 @@ test "the last word can be any listed word that would be written that way at the
   }
 }
 
-test "a word keeps its listed mark anywhere but at the end, and if the grammar has that mark" {
+test "a listed mark is never dropped before the end, or if the grammar has that mark" {
   word_list = "in: W[id=bare]\nin.: W[id=dotted]"
   expect last_ids(Grammar(`S -> W[id=bare] W`, word_list), "in. in").is_empty()
   expect last_ids(Grammar(`S -> W | "."`, word_list), "in.") == ["dotted"]
