@@ -7,8 +7,8 @@
 - **Should a name that's likely misspelled be refused?** With `dog: N[nmu=sg]`, or `?m` in place of one
   `?n`, "dog bark" is accepted with no warning. Refusing a feature that no rule mentions, or a variable
   that's used once, would catch that. But callers can use both to carry a meaning, so they're allowed.
-- **Should `’` match `'`, and "L'Italie" match `l'Italie`?** Both are reported as unknown unless they're
-  listed too. Phones type the first, and the second has two capitals, like the unit MW.
+- **Should "L'Italie" match `l'Italie`?** It's reported as unknown, since it has two capitals, like the
+  unit MW.
 
 ## Rules that must always hold
 1. In an accepted reading, each variable has one value throughout its rule.
@@ -21,6 +21,7 @@
 6. The two words that I'm told clash really have different values for something that they have to
    share.
 7. `parse(text)` gives just what `parse_words(split(text))` gives.
+8. Which apostrophe I type never changes the outcome, the number of readings or which words clash.
 
 ## Other rules
 - One broken agreement is one feature of one part that differs from what its rule has for it. So in
@@ -48,6 +49,9 @@
   of its lower-case form. Opening marks and apostrophes may come before that letter, but digits and
   symbols may not. `I` stands for both `i` and Turkish `ı`.
 - An accent matches whether it's typed as one character or two.
+- A word that the rules quote with different apostrophes is one category, which `expected` and a node
+  spell as the first of those rules does. In the name of a category, a feature, a variable or a value,
+  `’` and `‘` still differ.
 - `( [ " “ „ « ¿ ¡` are split off a word's front and `. , ; : ! ? … ) ] " ” “ »` off its end, apart from
   those that it's listed with. They're then words that the grammar has to have. Apostrophes and hyphens
   are never split off.

@@ -73,7 +73,8 @@ circle for ever without using up a word. It can't catch a misspelled feature, si
 `grammar.parse(text)` splits the text at spaces and punctuation, drops a final `.`, `!` or `?` that
 the grammar doesn't have, and lets the first word have a capital. `grammar.split(text)` returns those
 words, and every position counts them from 0. `grammar.parse_words(words)` takes your own split,
-and never changes it.
+and never changes it. `'`, `’` and `‘` are one character in any word, whether it's listed, quoted in
+a rule or parsed, and words are reported as they were typed.
 
 If the last word is listed with a final `.`, `!` or `?` that the grammar also has as a word, three
 splits are tried: `in.`, then `in` `.`, then `in.` `.`. The best one answers: an accepted sentence,
@@ -155,6 +156,7 @@ empty rules, entries with variables and repeated rules, and sentences of up to f
 - A grammar with a circle is refused, and the line is that of a rule in a circle. Any other is
   accepted.
 - A sentence whose last word has three splits is answered by the best of them.
+- Which apostrophe is typed, in the grammar or the sentence, changes nothing but how words are spelled.
 
 A first word's capital is tested for every capital letter, and final marks and invisible characters on
 random word lists. Errors in the notation, the rest of splitting, numerals, accents and unknown words

@@ -109,12 +109,20 @@ pub fn Grammar.new(rules_text: Str, word_list: Str) -> Grammar fails GrammarErro
 
 // Returns the rules that are a word's entries.
 pub fn Grammar.entries_of(self, word: Str) -> List<Size> {
-  listed = @entries.get(unicode.nfc(word)) else []
+  listed = @entries.get(word_key(word)) else []
   if not is_numeral(word) { return listed }
 
   // A numeral's own entry replaces the general ones of that category, so that 1 can be singular.
   categories = listed.map(id => @rules[id].head.category)
   listed + @number_entries.filter(id => not categories.has(@rules[id].head.category))
+}
+
+// Words are the same if their keys are, however their accents and apostrophes were typed.
+fn word_key(word: Str) -> Text { unicode.nfc(word).replace("’", "'").replace("‘", "'") }
+
+// A quoted word is one category however it's typed, and has the name that it was first given.
+fn category_key(symbol: notation.Symbol) -> Text {
+  if symbol.category.starts_with("\"") { word_key(symbol.category) } else { symbol.category }
 }
 
 const separators = ascii_set(".,")
@@ -134,14 +142,14 @@ fn symbol_of(element: notation.Element) -> notation.Symbol {
 }
 
 fn Grammar.declare(edit self, symbol: notation.Symbol) {
-  id = @category_ids.get_or_insert(symbol.category, @categories.size)
+  id = @category_ids.get_or_insert(category_key(symbol), @categories.size)
   if id == @categories.size { @categories.push(Category { name: symbol.category }) }
   for feature in symbol.features { @categories[id].features.add(feature.name) }
 }
 
 fn Grammar.add_entry(edit self, word: Str, entry: notation.Symbol) {
   id = @add_rule(:entry, entry, [])
-  push_entry(@rules, edit @entries.get_or_insert(unicode.nfc(word), []), id)
+  push_entry(@rules, edit @entries.get_or_insert(word_key(word), []), id)
   @longest_word = max(@longest_word, word.size)
 }
 
@@ -190,7 +198,7 @@ fn Grammar.number_symbol(
 
   claim (old variables).is_prefix_of(variables)
 
-  category = @category_ids[symbol.category]
+  category = @category_ids[category_key(symbol)]
   var terms = List<Term>()
   for name in @categories[category].features {
     terms.push(match symbol.features.first_where(feature => feature.name == name)?.term {
