@@ -64,3 +64,16 @@ test "a capital that isn't the word's first letter, or that follows a digit or a
   expect Grammar("S -> W", "mw 5g °c 'tis: W").parse(each("mW", "MW", "5G", "°C", "'tIs", "'TIS"))
     is :unknown_words(_)
 }
+
+test "a first word may have a capital of its own after an apostrophe" {
+  grammar = Grammar(
+    "S -> N[num=?n] V[num=?n]",
+    "l'Italie mW: N[num=sg]\ngagne: V[num=sg]\ngagnent: V[num=pl]",
+  )
+
+  expect grammar.parse("L'Italie gagne.") is :accepted(_)
+  expect grammar.parse("L’Italie gagnent.") is :mistake(mistake)
+    and "{mistake}" == `"L’Italie" has num=sg, but "gagnent" has num=pl`
+  expect grammar.parse(each("MW gagne.", "L'italie gagne.")) is :unknown_words(unknown)
+    and unknown.map(word => word.position) == [0]
+}
