@@ -77,3 +77,20 @@ test "a first word may have a capital of its own after an apostrophe" {
   expect grammar.parse(each("MW gagne.", "L'italie gagne.")) is :unknown_words(unknown)
     and unknown.map(word => word.position) == [0]
 }
+
+test "a first word's capital is allowed just if it has no other before an apostrophe inside it" {
+  before = each("", "¿", "'", "«‘")
+  (middle, is_allowed) = each(("", true), ("ell", true), ("-é", true), ("W", false), ("e-É", false))
+  apostrophe = each("'", "’", "‘")
+  after = each("", "eau", "Italie", "ONU", "île-de-France", "o'Neil")
+  grammar = Grammar(`S -> W | "go" W`, "{before}d{middle}'{after}: W[id=it]")
+
+  start = "{before}D{middle}{apostrophe}"
+  expect last_ids(grammar, "{start}{after}.").size == Int(is_allowed)
+  expect grammar.parse("go {start}{after}") is :unknown_words(_)
+
+  // The case of the other letters still matters.
+  for other in [unicode.lower(after), unicode.upper(after)] {
+    if other != after { expect grammar.parse("{start}{other}") is :unknown_words(_) }
+  }
+}
