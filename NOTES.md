@@ -7,8 +7,6 @@
 - **Should a name that's likely misspelled be refused?** With `dog: N[nmu=sg]`, or `?m` in place of one
   `?n`, "dog bark" is accepted with no warning. Refusing a feature that no rule mentions, or a variable
   that's used once, would catch that. But callers can use both to carry a meaning, so they're allowed.
-- **Should "L'Italie" match `l'Italie`?** It's reported as unknown, since it has two capitals, like the
-  unit MW.
 
 ## Rules that must always hold
 1. In an accepted reading, each variable has one value throughout its rule.
@@ -45,9 +43,10 @@
 - A sentence is stuck at the first word with which it can no longer become a sentence, even with the
   features ignored. So a rule that can never be finished, such as `A -> W A` alone, makes no word fit.
 - Unknown words are reported before anything else, and all at once.
-- Case matters, except that a first word whose only capital is its first letter also has the entries
-  of its lower-case form. Opening marks and apostrophes may come before that letter, but digits and
-  symbols may not. `I` stands for both `i` and Turkish `ı`.
+- Case matters, except that a first word also has the entries that it would with its first letter in
+  lower case. Any other capital has to come after an apostrophe inside it, so "L'Italie" and "L'ONU"
+  are tried that way, but "MW" and "'TIS" aren't. Opening marks and apostrophes may come before the
+  first letter, but digits and symbols may not. `I` stands for both `i` and Turkish `ı`.
 - An accent matches whether it's typed as one character or two.
 - A word that the rules quote with different apostrophes is one category, which `expected` and a node
   spell as the first of those rules does. In the name of a category, a feature, a variable or a value,

@@ -71,10 +71,11 @@ circle for ever without using up a word. It can't catch a misspelled feature, si
 ## Parsing
 
 `grammar.parse(text)` splits the text at spaces and punctuation, drops a final `.`, `!` or `?` that
-the grammar doesn't have, and lets the first word have a capital. `grammar.split(text)` returns those
-words, and every position counts them from 0. `grammar.parse_words(words)` takes your own split,
-and never changes it. `'`, `’` and `‘` are one character in any word, whether it's listed, quoted in
-a rule or parsed, and words are reported as they were typed.
+the grammar doesn't have, and lets the first word have a capital. So "L'Italie" finds `l'Italie`,
+though "MW" doesn't find `mW`. `grammar.split(text)` returns those words, and every position counts
+them from 0. `grammar.parse_words(words)` takes your own split, and never changes it. `'`, `’` and `‘`
+are one character in any word, whether it's listed, quoted in a rule or parsed, and words are reported
+as they were typed.
 
 If the last word is listed with a final `.`, `!` or `?` that the grammar also has as a word, three
 splits are tried: `in.`, then `in` `.`, then `in.` `.`. The best one answers: an accepted sentence,

@@ -118,7 +118,7 @@ pub fn Grammar.entries_of(self, word: Str) -> List<Size> {
 }
 
 // Words are the same if their keys are, however their accents and apostrophes were typed.
-fn word_key(word: Str) -> Text { unicode.nfc(word).replace("’", "'").replace("‘", "'") }
+pub fn word_key(word: Str) -> Text { unicode.nfc(word).replace("’", "'").replace("‘", "'") }
 
 // A quoted word is one category however it's typed, and has the name that it was first given.
 fn category_key(symbol: notation.Symbol) -> Text {

@@ -1,7 +1,7 @@
 // Splits a sentence as a person would write it into words, and looks those up.
 
 import unicode
-import ./grammar { Grammar, push_entry }
+import ./grammar { Grammar, push_entry, word_key }
 import ./notation { visible }
 
 // Each mark is one character.
@@ -108,20 +108,21 @@ fn entries_at(grammar: Grammar, word: Str, is_first: Bool) -> List<Size> {
   var entries = grammar.entries_of(word)
   if not is_first { return entries }
 
-  for form in lower_case_forms(unicode.nfc(word)) {
+  for form in lower_case_forms(word_key(word)) {
     for entry in grammar.entries_of(form) { push_entry(grammar.rules, edit entries, entry) }
   }
 
   entries
 }
 
-// Returns nothing unless the word's only capital begins it, after any opening marks or apostrophes.
-fn lower_case_forms(word: Str) -> List<Text> {
-  (marks, letters) =
-    unicode.split_prefix_where(word, c => c is '\'' | '‘' | '’' or opening_marks.has("{c}"))
+// Returns nothing unless a capital begins the word, after any opening marks or apostrophes. It may
+// have others only after an apostrophe inside it, as L'Italie does.
+fn lower_case_forms(key: Str) -> List<Text> {
+  (marks, letters) = unicode.split_prefix_where(key, c => c == '\'' or opening_marks.has("{c}"))
   first = letters.chars.first() else return []
   rest = letters[first.utf8_size()..]
-  if not is_capital(first) or rest.chars.any(c => is_capital(c)) { return [] }
+  (before_apostrophe, _) = rest.cut('\'')
+  if not is_capital(first) or before_apostrophe.chars.any(c => is_capital(c)) { return [] }
 
   usual = "{marks}{unicode.lower_char(first)}{rest}"
   if first == 'I' { [usual, "{marks}ı{rest}"] } else { [usual] }  // In Turkish it has no dot.
