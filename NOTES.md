@@ -1,12 +1,7 @@
 # Notes
 
 ## Open questions about the spec
-- **Should a rule that can never be finished be refused?** `Adjs -> Adjs Adj` with no other way to make
-  `Adjs` is most likely a slip. For now the grammar is accepted, and that rule is never used. The same
-  goes for a rule that nothing leads to, such as `Vp -> V NP` in place of `VP`.
-- **Should a name that's likely misspelled be refused?** With `dog: N[nmu=sg]`, or `?m` in place of one
-  `?n`, "dog bark" is accepted with no warning. Refusing a feature that no rule mentions, or a variable
-  that's used once, would catch that. But callers can use both to carry a meaning, so they're allowed.
+None.
 
 ## Rules that must always hold
 1. In an accepted reading, each variable has one value throughout its rule.
@@ -20,6 +15,14 @@
    share.
 7. `parse(text)` gives just what `parse_words(split(text))` gives.
 8. Which apostrophe I type never changes the outcome, the number of readings or which words clash.
+9. A slip of one of these five kinds is always warned of, and nothing else is. The grammar still loads.
+   1. A feature that a rule writes on a part, but that no entry or left side of that category has.
+   2. A feature that an entry or a left side has, but that no rule writes on a part of that category,
+      unless the category is the sentence's or is never a part.
+   3. A variable that's written just once in an entry, or in an alternative other than `()` together
+      with its left side.
+   4. An alternative that can never be finished, even with features ignored.
+   5. A category that has rules, but that no chain of rules leads to from the sentence's.
 
 ## Other rules
 - One broken agreement is one feature of one part that differs from what its rule has for it. So in
@@ -63,3 +66,8 @@
 - A numeral is ASCII digits with an optional sign, and single dots or commas between the digits.
 - A word can't contain a space, so a name such as New York needs a rule.
 - A word's entry may use a variable, to say that two of its features are the same.
+- A slip of kind 3 or 4 is warned of at its alternative's or entry's own line, even if that line begins
+  with a bar or repeats another. Those on one line that name the same things share a warning, so
+  `NP[num=?n] -> N | Pro` gets one for `?n`.
+- Warnings on one line come in the order of their kinds.
+- Every rule counts in finding slips, even one that can never be finished or that nothing leads to.
