@@ -20,9 +20,11 @@ import ./src/notation
 import ./src/reading
 import ./src/sentence
 import ./src/shape
+import ./src/slips
 import ./src/votes
 
 pub type GrammarError = notation.GrammarError
+pub type Warning = slips.Warning
 pub type Part = notation.Part
 pub type Reading = reading.Reading
 pub type Node = reading.Node
@@ -48,6 +50,10 @@ pub type Grammar { compiled: Frozen<grammar.Grammar> }
 pub fn Grammar.new(rules: Str, word_list: Str) -> Grammar fails GrammarError {
   Grammar { compiled: Frozen.of(grammar.Grammar(rules, word_list)) }
 }
+
+// Returns the likely slips in the grammar, such as a misspelled feature. The rules' come before the
+// word list's, each in order of line.
+pub fn Grammar.warnings(self) -> List<Warning> { @compiled.value.warnings }
 
 // Parses a sentence as a person would write it, with a capital and a full stop or without them.
 pub fn Grammar.parse(self, text: Str) -> Outcome {

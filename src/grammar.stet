@@ -3,6 +3,7 @@
 import unicode
 import ./cycles
 import ./notation { GrammarError }
+import ./slips { Warning }
 
 // A value is a position in the grammar's values, and a variable is one in its rule's variables.
 pub type Term = value(Size) | variable(Size)
@@ -54,6 +55,7 @@ pub type Grammar {
   pub readonly rules: List<Rule> = [],
   pub readonly values: Set<Text> = Set(),
   pub readonly longest_word: Size = 0,  // In bytes.
+  pub readonly warnings: List<Warning> = [],
   category_ids: Map<Text, Size> = Map(),
   rule_ids: Map<RuleKey, Size> = Map(),
   entries: Map<Text, List<Size>> = Map(),
@@ -104,6 +106,7 @@ pub fn Grammar.new(rules_text: Str, word_list: Str) -> Grammar fails GrammarErro
   grammar.refuse_undefined_categories()
   grammar.refuse_cycles()
   grammar.set_aside_dead_ends()
+  grammar.warnings = slips.find(rules, listings)
   grammar
 }
 

@@ -1,0 +1,36 @@
+import agreement { Grammar }
+
+fn warnings_of(rules: Str, word_list: Str = "dog: N[num=sg]\nbark: V[num=pl]") -> List<Text> {
+  Grammar(rules, word_list).warnings().map(warning => "{warning}")
+}
+
+test "a misspelled feature in the word list is warned of once, and the grammar still works" {
+  rules = "S -> N[num=?n] V[num=?n]"
+  word_list = "cat: N[num=sg]\ndog fox: N[nmu=sg]\nhen: N[nmu=sg]\nbark: V[num=pl]"
+  expect warnings_of(rules, word_list)
+    == ["word list, line 2: N has the feature nmu, but no rule asks for it"]
+  expect Grammar(rules, word_list).parse("dog bark") is :accepted(_)
+}
+
+test "a feature that's misspelled on a part is warned of, and so is the one that it misses" {
+  expect warnings_of("S -> N[num=?n] V[nmu=?n]") == [
+    "rules, line 1: no entry or left side of V has the feature nmu",
+    "word list, line 2: V has the feature num, but no rule asks for it",
+  ]
+}
+
+test "a feature that isn't passed up is warned of at both ends" {
+  expect warnings_of("S -> NP[num=?n] V[num=?n]\nNP -> N") == [
+    "rules, line 1: no entry or left side of NP has the feature num",
+    "word list, line 1: N has the feature num, but no rule asks for it",
+  ]
+}
+
+test "a spare feature is warned of in the rules if it's there too, whatever the lines are" {
+  expect warnings_of("# A comment.\nS -> N\nN[case=gen] -> N \"of\" N", "dog: N[case=nom]")
+    == ["rules, line 3: N has the feature case, but no rule asks for it"]
+}
+
+test "the sentence's category, and one that's never a part, may have spare features" {
+  expect warnings_of("S[mood=calm] -> N | S \"and\" N", "dog: N\nvery: Adv[deg=high]").is_empty()
+}
