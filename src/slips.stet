@@ -15,7 +15,7 @@ Warning is Shown {
 pub fn find(rules: [Rule], listings: [Listing]) -> List<Warning> {
   require not rules.is_empty()
 
-  all = unmatched_features(rules, listings)
+  all = unmatched_features(rules, listings) + lone_variables(rules, listings)
   Set.of(all).keys().sorted_by(warning => (warning.part is :word_list, warning.line))
 }
 
@@ -58,6 +58,41 @@ fn note_features(edit places: FirstPlaces, symbol: Symbol, part: Part, line: Int
   for feature in symbol.features {
     _ = places.get_or_insert((symbol.category, feature.name), (part, line))
   }
+}
+
+// A variable that's written once makes nothing agree. An empty alternative has nowhere to repeat
+// it.
+fn lone_variables(rules: [Rule], listings: [Listing]) -> List<Warning> {
+  var found = List<Warning>()
+  for rule in rules {
+    if rule.body.is_empty() { continue }
+    for name in written_once([rule.head] + parts_of(rule)) {
+      message = "?{name} is written only once in an alternative of {rule.head.category}"
+      found.push(Warning { part: :rules, line: rule.line, message })
+    }
+  }
+
+  for listing in listings {
+    for entry in listing.entries {
+      for name in written_once([entry]) {
+        message = "?{name} is written only once in an entry of {entry.category}"
+        found.push(Warning { part: :word_list, line: listing.line, message })
+      }
+    }
+  }
+
+  found
+}
+
+fn written_once(symbols: [Symbol]) -> List<Text> {
+  var counts = Map<Text, Int>()
+  for symbol in symbols {
+    for feature in symbol.features {
+      if feature.term is :variable(name) { counts.increment(name) }
+    }
+  }
+
+  counts.filter((_, count) => count == 1).keys()
 }
 
 // Leaves out quoted words, which have no features and no rules.

@@ -34,3 +34,28 @@ test "a spare feature is warned of in the rules if it's there too, whatever the 
 test "the sentence's category, and one that's never a part, may have spare features" {
   expect warnings_of("S[mood=calm] -> N | S \"and\" N", "dog: N\nvery: Adv[deg=high]").is_empty()
 }
+
+test "a misspelled variable is warned of, and so is the one that it leaves alone" {
+  expect warnings_of("S -> N[num=?n] V[num=?m]") == [
+    "rules, line 1: ?n is written only once in an alternative of S",
+    "rules, line 1: ?m is written only once in an alternative of S",
+  ]
+}
+
+test "a left side's variable has to be in each alternative but (), and a line is warned of once" {
+  rules = """
+    S[num=?n] -> N[num=?n] V[num=?n] | ()
+      | V
+      | N | "yes"
+    """
+  expect warnings_of(rules) == [
+    "rules, line 2: ?n is written only once in an alternative of S",
+    "rules, line 3: ?n is written only once in an alternative of S",
+  ]
+}
+
+test "a variable has to be written twice in one entry, however many words have it" {
+  word_list = "is: W[a=?x, b=?x]\nu v <number>: W[a=?x] | W[b=?x]\nw: W[a=x]"
+  expect warnings_of("S -> W[a=?x, b=?x]", word_list)
+    == ["word list, line 2: ?x is written only once in an entry of W"]
+}
