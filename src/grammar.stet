@@ -44,6 +44,8 @@ pub data Category {
   has_words: Bool = false,
 }
 
+fn Category.is_unmade(self) -> Bool { @rules.is_empty() and not @has_words }
+
 // The category of a whole sentence, which is the head of the first rule.
 pub const sentence_category = 0
 
@@ -106,7 +108,7 @@ pub fn Grammar.new(rules_text: Str, word_list: Str) -> Grammar fails GrammarErro
   grammar.refuse_undefined_categories()
   grammar.refuse_cycles()
   grammar.set_aside_dead_ends()
-  grammar.warnings = slips.find(rules, listings)
+  grammar.warnings = slips.find(rules, listings, grammar.unmade_categories())
   grammar
 }
 
@@ -235,7 +237,7 @@ fn Grammar.refuse_undefined_categories(self) {
     :line(line) = rule.origin else continue
     for part in rule.body {
       category = @categories[part.category]
-      if category.rules.is_empty() and not category.has_words {
+      if category.is_unmade() {
         fail GrammarError { part: :rules, line, message: "no rule or word makes {category.name}" }
       }
     }
@@ -264,6 +266,11 @@ fn Grammar.set_aside_dead_ends(edit self) {
   for edit category in @categories {
     category.rules.retain(id => can_finish(@rules[id], can_be_made))
   }
+}
+
+// Once the dead ends are set aside, these are the categories that can never be finished.
+fn Grammar.unmade_categories(self) -> Set<Text> {
+  Set.of(@categories.filter(category => category.is_unmade()).map(category => copy category.name))
 }
 
 fn can_finish(rule: Rule, can_be_made: [Bool]) -> Bool {

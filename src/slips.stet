@@ -11,11 +11,15 @@ Warning is Shown {
   fn text(self) -> Text { "{@part.label}, line {@line}: {@message}" }
 }
 
-// Returns the rules' warnings and then the word list's, each in order of line.
-pub fn find(rules: [Rule], listings: [Listing]) -> List<Warning> {
+// Returns the rules' warnings and then the word list's, each in order of line. `unmade` has the
+// categories that can never be finished.
+pub fn find(rules: [Rule], listings: [Listing], unmade: Set<Text>) -> List<Warning> {
   require not rules.is_empty()
 
-  all = unmatched_features(rules, listings) + lone_variables(rules, listings)
+  all = unmatched_features(rules, listings)
+    + lone_variables(rules, listings)
+    + dead_ends(rules, unmade)
+    + unreached_categories(rules)
   Set.of(all).keys().sorted_by(warning => (warning.part is :word_list, warning.line))
 }
 
@@ -93,6 +97,30 @@ fn written_once(symbols: [Symbol]) -> List<Text> {
   }
 
   counts.filter((_, count) => count == 1).keys()
+}
+
+fn dead_ends(rules: [Rule], unmade: Set<Text>) -> List<Warning> {
+  rules.filter(rule => parts_of(rule).any(part => unmade.has(part.category))).map(rule => {
+    message = "an alternative of {rule.head.category} can never be finished"
+    Warning { part: :rules, line: rule.line, message }
+  })
+}
+
+// A rule leads to its parts even if it can never be finished, since that has its own warning.
+fn unreached_categories(rules: [Rule]) -> List<Warning> {
+  var unreached = rules.group_by(rule => copy rule.head.category)
+  sentence = rules[0].head.category
+  var stack: List<Text> = [sentence]
+  while stack.pop() is some(category) {
+    for rule in unreached.swap_remove(category) else [] {
+      stack.append(parts_of(rule).map(part => copy part.category))
+    }
+  }
+
+  unreached.map((category, its_rules) => {
+    message = "no chain of rules leads from {sentence} to {category}"
+    Warning { part: :rules, line: its_rules[0].line, message }
+  })
 }
 
 // Leaves out quoted words, which have no features and no rules.

@@ -59,3 +59,25 @@ test "a variable has to be written twice in one entry, however many words have i
   expect warnings_of("S -> W[a=?x, b=?x]", word_list)
     == ["word list, line 2: ?x is written only once in an entry of W"]
 }
+
+test "rules that can't be finished or reached are warned of, and the grammar still works" {
+  rules = "S -> N VP\nVP -> V | V Adjs\nVp -> V N\nAdjs -> Adjs Adj"
+  word_list = "dog: N\nsees: V\nbig: Adj\nvery: Adv[deg=high]"
+  expect warnings_of(rules, word_list) == [
+    "rules, line 2: an alternative of VP can never be finished",
+    "rules, line 3: no chain of rules leads from S to Vp",
+    "rules, line 4: an alternative of Adjs can never be finished",
+  ]
+  expect Grammar(rules, word_list).parse("dog sees") is :accepted(_)
+}
+
+test "categories that lead only to each other are each warned of once, at their first rule" {
+  expect warnings_of("S -> W\nA -> W B\nB -> W A | W\nA -> W", "w: W") == [
+    "rules, line 2: no chain of rules leads from S to A",
+    "rules, line 3: no chain of rules leads from S to B",
+  ]
+}
+
+test "an alternative that fails only by its values isn't warned of" {
+  expect warnings_of("S -> N[num=dual] V[num=pl]").is_empty()
+}
