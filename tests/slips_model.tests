@@ -1,0 +1,131 @@
+// Compares the warnings with a model, which reads a grammar a line at a time and asks of each thing
+// on it whether it's one of the five kinds of slip.
+
+import agreement { Grammar, Part }
+import random
+import ./worlds { Rule, Symbol, World }
+
+type Kind = never_given | never_asked | lone_variable | dead_end | unreached
+
+// The names are those that its message has to have.
+data Slip { part: Part, line: Int, kind: Kind, names: List<Text> }
+
+fn slips_in(world: World) -> List<Slip> {
+  var lines = List<(Part, Int, List<Rule>)>()
+  for at, rule in world.rules { lines.push((:rules, at + 1, [rule])) }
+  for at, entries in world.entries.values() {
+    lines.push((:word_list, at + 1, entries.map(entry => worlds.as_rule(entry))))
+  }
+
+  var found = List<Slip>()
+  for (part, line, rules) in lines {
+    for kind in Kind.all {
+      for names in rules.flat_map(rule => at_fault(world, part, rule, kind)) {
+        is_repeat = found.any(slip => slip.kind == kind and slip.names == names)
+        if is_repeat and kind is :never_given | :never_asked | :unreached { continue }
+        found.push_unique(Slip { part, line, kind, names })
+      }
+    }
+  }
+
+  found
+}
+
+// Returns the names for each slip of this kind in one rule or entry.
+fn at_fault(world: World, part: Part, rule: Rule, kind: Kind) -> List<List<Text>> {
+  head = rule.head.category
+  parts = world.rules.flat_map(each => copy each.body)
+  match kind {
+    :never_given => {
+      makers = world.rules.map(each => copy each.head) + world.entries.values().join([])
+      rule.body.flat_map(symbol => features_missing_from(makers, symbol))
+    }
+    :never_asked => {
+      if head == "S" or not parts.any(symbol => symbol.category == head) { return [] }
+      features_missing_from(parts, rule.head)
+    }
+    :lone_variable => {
+      if part is :rules and rule.body.is_empty() { return [] }
+      terms = ([rule.head] + rule.body).flat_map(symbol => symbol.features.values())
+      terms
+        .filter(term => term.starts_with("?") and terms.count(other => other == term) == 1)
+        .map(term => [copy term, copy head].list())
+    }
+    :dead_end => if can_finish(world, rule, []) { [] } else { [[head]] }
+    :unreached => if part is :word_list or leads_to(world, head, []) { [] } else { [[head]] }
+  }
+}
+
+fn features_missing_from(others: [Symbol], symbol: Symbol) -> List<List<Text>> {
+  symbol.features.keys()
+    .filter(
+      name => not others.any(each => each.category == symbol.category and each.features.has(name))
+    )
+    .map(name => [copy symbol.category, copy name].list())
+}
+
+// A smallest tree never has a category inside itself, so those above needn't be tried again.
+fn can_finish(world: World, rule: Rule, above: [Text]) -> Bool {
+  for symbol in rule.body {
+    category = symbol.category
+    if world.words().any(word => world.entries_of(word).any(entry => entry.category == category)) {
+      continue
+    }
+
+    if above.has(category) { return false }
+    ways = world.rules.filter(way => way.head.category == category)
+    if not ways.any(way => can_finish(world, way, above + [category])) { return false }
+  }
+
+  true
+}
+
+// Works back from the category towards the sentence's.
+fn leads_to(world: World, category: Text, below: [Text]) -> Bool {
+  if category == "S" { return true }
+  if below.has(category) { return false }
+  world.rules.any(rule => {
+    rule.body.any(symbol => symbol.category == category)
+      and leads_to(world, rule.head.category, below + [category])
+  })
+}
+
+table wording(kind: Kind) -> Str {
+  :never_given   => "no entry or left side"
+  :never_asked   => "no rule asks for it"
+  :lone_variable => "written only once"
+  :dead_end      => "can never be finished"
+  :unreached     => "no chain of rules"
+}
+
+// Returns the grammar's slips, or none if it's refused.
+fn compare(seed: u64) -> List<Slip>? {
+  var rng = random.new(seed)
+  plain = worlds.random_world(edit rng, variable_share: if seed % 2 == 0 { 0.8 } else { 0.1 })
+  world = if seed % 3 == 0 { worlds.with_repeats(plain) } else { plain }
+  grammar = Grammar(worlds.rules_text(world), worlds.word_list_text(world)) catch e {
+    expect e.message.contains("can be made of just itself")
+    return none
+  }
+
+  (warnings, slips) = (grammar.warnings(), slips_in(world))
+  expect warnings.map(each => (each.part, each.line)) == slips.map(each => (each.part, each.line))
+  for at, slip in slips {
+    message = warnings[at].message
+    expect message.contains(wording(slip.kind))
+    expect slip.names.all(name => message.replace(",", "").words().has(name))
+  }
+
+  slips
+}
+
+test "any small grammar is warned of just its slips" (seed: u64) { _ = compare(seed) }
+
+test "a fixed run of grammars is warned of just its slips, and has every kind of them" {
+  set_time_limit(120s)
+  loaded = List.filled_by(4000, seed => compare(u64(seed))).filter_map(slips => copy slips)
+  expect loaded.count(slips => slips.is_empty()) >= 20
+  for kind in Kind.all {
+    expect loaded.count(slips => slips.any(slip => slip.kind == kind)) >= 20
+  }
+}
