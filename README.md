@@ -25,6 +25,8 @@ const word_list = """
 
 fn main() {
   grammar = Grammar(rules, word_list)
+  for warning in grammar.warnings() { Console.print("{warning}") }  // This grammar has none.
+
   for sentence in ["The sheep sleep.", "This dog sleep.", "The sleep.", "The fox sleeps."] {
     Console.print(match grammar.parse(sentence) {
       :accepted(readings) => "{readings.first()}"
@@ -66,7 +68,36 @@ Each line has one rule or listing, and `#` begins a comment. A sentence is what 
 
 `Grammar(rules, word_list)` fails with a `GrammarError`, which has the line, if the text is
 malformed, if a rule uses a category that has no rule and no word, or if rules can go round in a
-circle for ever without using up a word. It can't catch a misspelled feature, since that just agrees with anything.
+circle for ever without using up a word.
+
+### Warnings
+
+A misspelled feature just agrees with anything, so with `dog: N[nmu=sg]`, "dog bark" is accepted. Such
+a grammar still loads, since a spare feature can carry a meaning, but `grammar.warnings()` lists its
+likely slips. Each has a `part`, a `line` and a `message`. The rules' come first, in order of line.
+
+```stet
+for warning in grammar.warnings() { Console.print("{warning}") }
+```
+```
+word list, line 2: N has the feature nmu, but no rule asks for it
+```
+
+It warns of just these:
+1. A feature that a rule writes on a part, but that no entry or left side of that category has.
+2. A feature that an entry or a left side has, but that no rule writes on a part of that category.
+   The sentence's category is skipped, and so is any that's never a part.
+3. A variable that's written just once in an entry, or in an alternative together with its left side.
+   The alternative `()` is skipped.
+4. An alternative that can never be finished, even with the features ignored.
+5. A category that has rules, but that no chain of rules leads to from the sentence's.
+
+The first two are given once for each category and feature, and the last once for each category, at
+the first line concerned. So once you've mended one, look again.
+
+Other slips are missed: a misspelled value, such as `num=gs`; a misspelled word, or a misspelled
+category in the word list; a feature that's left out of one entry or rule while others have it; and an
+alternative that can't be finished only because of its values.
 
 ## Parsing
 
@@ -158,6 +189,7 @@ empty rules, entries with variables and repeated rules, and sentences of up to f
   accepted.
 - A sentence whose last word has three splits is answered by the best of them.
 - Which apostrophe is typed, in the grammar or the sentence, changes nothing but how words are spelled.
+- Every slip of the five kinds is warned of, once and in order, and nothing else is.
 
 A first word's capital is tested for every capital letter, and final marks and invisible characters on
 random word lists. Errors in the notation, the rest of splitting, numerals, accents and unknown words

@@ -25,3 +25,8 @@ test "the demo marks each sentence" {
   expect code == 0
   expect stdout.out.utf8_lossy() == "{expected}\n"
 }
+
+test "the demo's grammars have no warnings" {
+  expect Grammar(spanish_rules, spanish_words).warnings().is_empty()
+  expect Grammar(command_rules, command_words).warnings().is_empty()
+}

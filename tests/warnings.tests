@@ -81,3 +81,22 @@ test "categories that lead only to each other are each warned of once, at their 
 test "an alternative that fails only by its values isn't warned of" {
   expect warnings_of("S -> N[num=dual] V[num=pl]").is_empty()
 }
+
+test "the grammar at the top of README.md has no warnings" {
+  rules = "S -> NP[num=?n] V[num=?n]\nNP[num=?n] -> Det[num=?n] N[num=?n]"
+  word_list = """
+    the: Det
+    this: Det[num=sg]
+    dog cat: N[num=sg]
+    sheep: N[num=sg] | N[num=pl]
+    sleeps: V[num=sg]
+    sleep: V[num=pl]
+    """
+  expect warnings_of(rules, word_list).is_empty()
+}
+
+test "the slips that README.md says are missed aren't warned of" {
+  word_list = each("dog: N[num=gs]", "dog: N", "dog: Nn[num=sg]")
+  expect warnings_of("S -> N[num=?n] V[num=?n]", "{word_list}\ncat: N[num=sg]\nbark: V[num=pl]")
+    .is_empty()
+}
