@@ -165,9 +165,9 @@ The proofs are about calls that return. Nothing proves that a call ends, or that
   result passes only if no choice of values would make it the cheaper one. Settling a variable that's
   passed up as two features, adding up the steps and choosing the final values are only tested, so
   "fewest" as a whole is too.
-- `parse(text)` gives just what `parse_words(split(text))` gives. Of the splits that are tried, the
-  first with the best rank answers, and if any of them is accepted, so is the sentence. Finding those
-  splits, and the order of the other ranks, are only tested.
+- `parse(text)` gives just what `parse_words(split(text))` gives, and accepts the sentence if any of
+  its splits is accepted. The step that chooses among splits picks the first of those that score best.
+  Finding the splits, and scoring the outcomes that aren't accepted, are only tested.
 
 **Checked as it runs,** with a panic if it fails:
 - Whenever a sentence is accepted, its first reading is checked, even if you look only at the outcome

@@ -59,6 +59,11 @@ pub fn Grammar.warnings(self) -> List<Warning> { @compiled.value.warnings }
 pub fn Grammar.parse(self, text: Str) -> Outcome {
   claim identical(result, @parse_words(@split(text)))
 
+  // However outcomes are ranked, a sentence that's correct in one of its splits is accepted.
+  claim every words in sentence.splits(@compiled.value, text) {
+    if @parse_words(words) is :accepted(_) { result is :accepted(_) }
+  }
+
   (_, outcome) = @best_of(sentence.splits(@compiled.value, text))
   outcome
 }
@@ -79,11 +84,6 @@ fn Grammar.best_of(self, splits: [List<Text>]) -> (Size, Outcome) {
   // No split does better, and none before it does as well.
   claim every words in splits { rank(result.1) <= rank(@parse_words(words)) }
   claim every words in splits[..result.0] { rank(result.1) < rank(@parse_words(words)) }
-
-  // Whatever the ranks are, a sentence that can be read correctly is never marked wrong.
-  claim every words in splits {
-    if @parse_words(words) is :accepted(_) { result.1 is :accepted(_) }
-  }
 
   var best: Size = 0, outcome = @parse_words(splits[0])
   for at in 1..splits.size {

@@ -151,6 +151,11 @@ test "only the last word's last mark is tried in other ways" {
   expect grammar.split("no!.") == ["no!."]
 }
 
+test "a last word that's a run of marks gives up just one of them" {
+  grammar = Grammar(`S -> "wait" ".." "."`, "...: W")
+  expect grammar.split("wait ...") == ["wait", "..", "."]
+}
+
 test "a last word that's just the mark doesn't serve twice" {
   grammar = Grammar(`S -> W "." "."`, "in: W")
   expect grammar.split(each("in.", "in .")) == ["in", "."]
