@@ -1,7 +1,11 @@
 # Notes
 
 ## Open questions about the spec
-None.
+1. Should a correction keep a final mark that would get it refused? Say that `S -> "add" Num Unit`
+   has no full stop, but another rule has `"."`, and "add 3 in." is corrected to `kg`. The dot was the
+   word's own, and "add 3 kg." isn't accepted. Rule 10 comes first, so the text is "add 3 kg".
+2. May a numeral be on an `=` line if only `<number>` covers it? For now it counts as not listed, so
+   `= 1 2` is refused until both have entries of their own.
 
 ## Rules that must always hold
 1. In an accepted reading, each variable has one value throughout its rule.
@@ -23,6 +27,11 @@ None.
       with its left side.
    4. An alternative that can never be finished, even with features ignored.
    5. A category that has rules, but that no chain of rules leads to from the sentence's.
+10. Every correction is accepted, both as words and as text, and differs from my sentence only by swaps
+    that the `=` lines allow, at positions that I didn't keep. Only an agreement mistake has any.
+11. No such correction swaps fewer words, and I get all that swap as few, once each and in order, up to
+    the number that I asked for.
+12. Adding `=` lines to a grammar never changes how a sentence is split or parsed.
 
 ## Other rules
 - One broken agreement is one feature of one part that differs from what its rule has for it. So in
@@ -71,3 +80,16 @@ None.
   `NP[num=?n] -> N | Pro` gets one for `?n`.
 - Warnings on one line come in the order of their kinds.
 - Every rule counts in finding slips, even one that can never be finished or that nothing leads to.
+- The `=` of a line of forms needs no space after it. Words on it that differ only in their apostrophes,
+  or in how an accent is typed, are one word. Case matters there, even for the first.
+- A typed word that finds several listed words, as a first "Sie" finds `Sie` and `sie`, has the `=`
+  lines of them all, in the word list's order. A new word is spelled as on the first that has it.
+- Corrections are told apart by their words. So a last word's forms `in` and `in.` can make two
+  corrections with one text.
+- A first word begins with a capital even if opening marks or apostrophes come before it, as in "'Tis".
+  A new word's `i` becomes `I`, and never Turkish `İ`.
+- A correction's text keeps the invisible characters that I typed, apart from those inside a swapped word.
+- A swapped last word's own `.`, `!` or `?` is a final mark only if no other follows it, so "in.?"
+  becomes "kg?". One that was dropped to find the form always stays, so "mar..." becomes "mares...".
+- A new word shares a final mark only if they touch, so "kg ." becomes "in. ." with my space.
+- If a space is needed and several places would do, it goes next to the new word.
