@@ -2,6 +2,7 @@
 
 import unicode
 import ./cycles
+import ./forms { Forms }
 import ./notation { GrammarError }
 import ./slips { Warning }
 
@@ -50,7 +51,7 @@ fn Category.is_unmade(self) -> Bool { @rules.is_empty() and not @has_words }
 pub const sentence_category = 0
 
 // In the word list, this stands for every numeral.
-const any_number = "<number>"
+pub const any_number = "<number>"
 
 pub type Grammar {
   pub readonly categories: List<Category> = [],
@@ -58,6 +59,7 @@ pub type Grammar {
   pub readonly values: Set<Text> = Set(),
   pub readonly longest_word: Size = 0,  // In bytes.
   pub readonly warnings: List<Warning> = [],
+  pub readonly forms: Forms = Forms(),
   category_ids: Map<Text, Size> = Map(),
   rule_ids: Map<RuleKey, Size> = Map(),
   entries: Map<Text, List<Size>> = Map(),
@@ -70,7 +72,7 @@ data RuleKey { entry_variables: List<Text?>?, head: Symbol, body: List<Symbol> }
 
 pub fn Grammar.new(rules_text: Str, word_list: Str) -> Grammar fails GrammarError {
   rules = notation.read_rules(rules_text)
-  listings = notation.read_word_list(word_list)
+  notation.WordList { listings, form_lines } = notation.read_word_list(word_list)
   if rules.is_empty() {
     fail GrammarError { part: :rules, line: 1, message: "there are no rules" }
   }
@@ -108,6 +110,7 @@ pub fn Grammar.new(rules_text: Str, word_list: Str) -> Grammar fails GrammarErro
   grammar.refuse_undefined_categories()
   grammar.refuse_cycles()
   grammar.set_aside_dead_ends()
+  grammar.forms = forms.of_lines(form_lines, key => grammar.entries.has(key))
   grammar.warnings = slips.find(rules, listings, grammar.unmade_categories())
   grammar
 }

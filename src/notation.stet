@@ -28,6 +28,11 @@ pub data Rule { line: Int, head: Symbol, body: List<Element> }
 // A line of the word list, which gives each of its words all of its entries.
 pub data Listing { line: Int, words: List<Text>, entries: List<Symbol> }
 
+// A line such as `= der die das`, whose words are forms of one word.
+pub data FormLine { line: Int, words: List<Text> }
+
+pub data WordList { listings: List<Listing> = [], form_lines: List<FormLine> = [] }
+
 // Returns a Rule for each alternative, in the order that they're written.
 pub fn read_rules(text: Str) -> List<Rule> fails GrammarError {
   var rules = List<Rule>()
@@ -43,20 +48,18 @@ pub fn read_rules(text: Str) -> List<Rule> fails GrammarError {
   rules
 }
 
-pub fn read_word_list(text: Str) -> List<Listing> fails GrammarError {
-  var listings = List<Listing>()
+pub fn read_word_list(text: Str) -> WordList fails GrammarError {
+  var list = WordList {}
   seen = visible(text)
   for index, line in seen.lines() {
     var input = scanner(line)
     if input.skip_to_token() is none { continue }
-    listing = read_listing(edit input, index + 1) catch e {
+    read_word_line(edit input, index + 1, edit list) catch e {
       fail GrammarError { part: :word_list, line: index + 1, message: explain(e) }
     }
-
-    listings.push(listing)
   }
 
-  listings
+  list
 }
 
 // Leaves out the characters that only guide the layout of text, or two names that look the same
@@ -102,6 +105,27 @@ fn read_element(edit input: Scanner) -> Element {
   :symbol(read_symbol(edit input))
 }
 
+fn read_word_line(edit input: Scanner, line: Int, edit list: WordList) {
+  if read_forms(input) is some(words) {
+    list.form_lines.push(FormLine { line, words })
+  } else {
+    list.listings.push(read_listing(edit input, line))
+  }
+}
+
+// Returns none if the line is a listing, as `= equals: N` is.
+fn read_forms(take input: Scanner) -> List<Text>? {
+  if not input.eat_token("=") { return none }
+
+  var words = List<Text>()
+  while input.skip_to_token() is some(next) {
+    if next == ':' { return none }
+    words.push(read_word(edit input, "a word or a colon"))
+  }
+
+  words
+}
+
 fn read_listing(edit input: Scanner, line: Int) -> Listing {
   var words: List<Text> = [read_word(edit input, "a word")]
   while not input.eat_token(":") { words.push(read_word(edit input, "a word or a colon")) }
@@ -112,9 +136,10 @@ fn read_listing(edit input: Scanner, line: Int) -> Listing {
   Listing { line, words, entries }
 }
 
+// A word is kept as it's spelled, since a correction shows it.
 fn read_word(edit input: Scanner, expected: Str) -> Text {
   if input.eat_token("\"") { return read_quoted(edit input) }
-  read_token(edit input, expected, c => not c.is_space() and c is not ':' | '#' | '"')
+  read_spelling(edit input, expected, c => not c.is_space() and c is not ':' | '#' | '"')
 }
 
 // Reads what follows an opening quote. A word can't be empty, so three quotes are the quote mark.
@@ -154,10 +179,14 @@ fn read_term(edit input: Scanner) -> Term {
 
 // Tokens are normalized, so that an accent is the same however it was typed.
 fn read_token(edit input: Scanner, expected: Str, accepts: fn(Char) -> Bool) -> Text {
+  unicode.nfc(read_spelling(edit input, expected, accepts))
+}
+
+fn read_spelling(edit input: Scanner, expected: Str, accepts: fn(Char) -> Bool) -> Text {
   _ = input.skip_to_token()
   token = input.eat_chars_while(accepts)
   if token.is_empty() { fail input.error("expected {expected}") }
-  unicode.nfc(token)
+  token
 }
 
 // Any visible character outside ASCII will do, since many scripts need marks as well as letters.

@@ -28,8 +28,18 @@ test "each alternative is a rule, on the line where it's written" {
 
 test "a line of the word list can have several words and several entries" {
   entries = [Symbol { category: "A" }, Symbol { category: "B" }].list()
-  expect read_word_list("\nl'eau \"12:30\" \"\"\" ,: A | B # A comment.")
+  expect read_word_list("\nl'eau \"12:30\" \"\"\" ,: A | B # A comment.").listings
     == [Listing { line: 2, words: ["l'eau", "12:30", "\"", ","], entries }]
+}
+
+test "a line that begins with = has forms, unless it has a colon outside quotes and comments" {
+  list = read_word_list(" = a \"12:30\" = # note: odd\n=b cafe\u{301}\n= equals: N\n=>: N")
+  expect list.form_lines == [
+    FormLine { line: 1, words: ["a", "12:30", "="] },
+    FormLine { line: 2, words: ["b", "cafe\u{301}"] },
+  ]
+  expect list.listings.map(listing => listing.words) == [["=", "equals"], ["=>"]]
+  expect read_word_list(each(`= a "b`, `"=" a b`, "a = b")) fails GrammarError { line: 1, .. }
 }
 
 test "a mistake in a rule is reported with its place" {

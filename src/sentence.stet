@@ -9,6 +9,9 @@ const opening_marks: List<Text> = ["(", "[", "\"", "“", "„", "«", "¿", "¡
 const closing_marks: List<Text> = [".", ",", ";", ":", "!", "?", "…", ")", "]", "\"", "”", "“", "»"]
 const end_marks: List<Text> = [".", "!", "?"]  // Each of these is one byte.
 
+// Says whether this is one of the marks that are split off words.
+pub fn is_mark(word: Str) -> Bool { opening_marks.has(word) or closing_marks.has(word) }
+
 // Returns each way to split the sentence, with the usual one first. If the last word is listed with
 // a final mark that's a word too, the mark may also be just the sentence's, or serve them both.
 pub fn splits(grammar: Grammar, sentence: Str) -> List<List<Text>> {
