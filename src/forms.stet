@@ -40,3 +40,14 @@ fn fault_in(keys: Set<Text>, is_listed: fn(Str) -> Bool) -> Text? {
 
   none
 }
+
+// Returns the words on the lines that have any of these keys, in the order that they're written.
+// Each comes with the position of the first key that its line has.
+pub fn Forms.of_keys(self, keys: [Text]) -> List<(Text, Size)> {
+  var found_by = Map<Size, Size>()
+  for at, key in keys {
+    for line in @lines_with.get(key) else [] { _ = found_by.get_or_insert(line, at) }
+  }
+
+  found_by.keys().sorted().flat_map(line => @lines[line].map(word => (copy word, found_by[line])))
+}

@@ -79,14 +79,64 @@ fn find_word(grammar: Grammar, chunk: Str, is_first: Bool) -> (Int, Int) {
 pub fn look_up(grammar: Grammar, words: [Text]) -> List<List<Size>> {
   seen = words.map(word => visible(word))
   first = seen.find_where(word => not opening_marks.has(word))
-  List.filled_by(words.size, at => {
-    is_first = at == first
-    if at == words.size - 1 {
-      entries_at_end(grammar, seen[at], is_first)
-    } else {
-      entries_at(grammar, seen[at], is_first)
+  List.filled_by(words.size, at => entries_in(grammar, seen[at], place_of(at, first, words.size)))
+}
+
+// A word's entries depend on whether it's the first after any opening marks, or the last.
+data Place { is_first: Bool, is_last: Bool }
+
+fn place_of(position: Size, first: Int?, word_count: Size) -> Place {
+  Place { is_first: position == first, is_last: position == word_count - 1 }
+}
+
+fn entries_in(grammar: Grammar, word: Str, place: Place) -> List<Size> {
+  if place.is_last {
+    entries_at_end(grammar, word, place.is_first)
+  } else {
+    entries_at(grammar, word, place.is_first)
+  }
+}
+
+// A word that can be swapped in, as it would be written there and with the entries that it would
+// have. `dropped` has any final marks that were taken off the typed word to find it.
+pub data Form { word: Text, entries: List<Size>, dropped: Text }
+
+// Returns each word's other forms, in the order of its `=` lines.
+pub fn look_up_forms(grammar: Grammar, words: [Text]) -> List<List<Form>> {
+  seen = words.map(word => visible(word))
+  first = seen.find_where(word => not opening_marks.has(word))
+  List.filled_by(words.size, at => forms_in(grammar, seen[at], place_of(at, first, words.size)))
+}
+
+fn forms_in(grammar: Grammar, typed: Str, place: Place) -> List<Form> {
+  key = word_key(typed)
+  keys = keys_in(grammar, key, place)
+  needs_capital = place.is_first and begins_with_capital(key)
+
+  var forms = List<Form>(), taken = Set.of([key])
+  for (listed, found_by) in grammar.forms.of_keys(keys.map(((each, _)) => copy each)) {
+    word = if needs_capital { capitalized(listed) } else { copy listed }
+    if not taken.add(word_key(word)) { continue }
+    forms.push(Form { word, entries: entries_in(grammar, word, place), dropped: keys[found_by].1 })
+  }
+
+  forms
+}
+
+// Returns the keys under which `entries_in` finds a known word, each with the final marks that it
+// drops for that.
+fn keys_in(grammar: Grammar, key: Str, place: Place) -> List<(Text, Text)> {
+  var keys = List<(Text, Text)>(), rest = key
+  loop {
+    dropped: Text = key[rest.size..]
+    keys.push((rest, dropped))
+    if place.is_first {
+      keys.append(lower_case_forms(rest).map(form => (copy form, dropped)))
     }
-  })
+
+    if not place.is_last or not is_dropped_at_end(grammar, rest.last_bytes(1)) { return keys }
+    rest = rest[..rest.size - 1]
+  }
 }
 
 // If the last word is listed with a full stop, that may still be just the sentence's own. So "in."
@@ -121,7 +171,7 @@ fn entries_at(grammar: Grammar, word: Str, is_first: Bool) -> List<Size> {
 // Returns nothing unless a capital begins the word, after any opening marks or apostrophes. It may
 // have others only after an apostrophe inside it, as L'Italie does.
 fn lower_case_forms(key: Str) -> List<Text> {
-  (marks, letters) = unicode.split_prefix_where(key, c => c == '\'' or opening_marks.has("{c}"))
+  (marks, letters) = split_before_letters(key)
   first = letters.chars.first() else return []
   rest = letters[first.utf8_size()..]
   (before_apostrophe, _) = rest.cut('\'')
@@ -129,6 +179,22 @@ fn lower_case_forms(key: Str) -> List<Text> {
 
   usual = "{marks}{unicode.lower_char(first)}{rest}"
   if first == 'I' { [usual, "{marks}ı{rest}"] } else { [usual] }  // In Turkish it has no dot.
+}
+
+// Returns a listed word with a capital, unless a first word that had one wouldn't find it.
+fn capitalized(word: Str) -> Text {
+  (marks, letters) = split_before_letters(word)
+  first = letters.chars.first() else return word
+  with_capital = "{marks}{unicode.title_char(first)}{letters[first.utf8_size()..]}"
+  if lower_case_forms(word_key(with_capital)).has(word_key(word)) { with_capital } else { word }
+}
+
+fn begins_with_capital(word: Str) -> Bool {
+  split_before_letters(word).1.chars.first() is some(first) and is_capital(first)
+}
+
+fn split_before_letters(word: Str) -> (Str, Str) {
+  unicode.split_prefix_where(word, c => c is '\'' | '’' | '‘' or opening_marks.has("{c}"))
 }
 
 fn is_capital(c: Char) -> Bool { unicode.lower_char(c) != c }
