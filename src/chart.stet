@@ -51,20 +51,21 @@ pub data Chart<F: Features> {
   sentences: List<Size> = [],
 }
 
-// `cheapest` stops at the first sentence, keeps one way for each item, and drops an item if another
-// can replace it.
+// `all` finds every way to make a sentence at the least cost. `cheapest` stops at the first
+// sentence, keeps one way for each item, and drops an item if another can replace it.
 pub type Wanted = all | cheapest
 
-// Each word is given as its entries.
+// Each word is given as its entries. It costs 1 to use an entry that's in `swapped` with its place.
 pub fn parse<F: Features>(
   grammar: Grammar,
   words: [List<Size>],
   wanted: Wanted,
   context: F.Context,
+  swapped: Set<(Size, Size)> = Set(),
 ) -> Chart<F> {
   claim result.is_sound(grammar, words, context)
 
-  var parser = Parser<F> { grammar, words, wanted, context }
+  var parser = Parser<F> { grammar, words, wanted, context, swapped }
   parser.run()
   take parser.chart
 }
@@ -78,6 +79,7 @@ type Parser<F: Features> {
   words: [List<Size>],
   wanted: Wanted,
   context: read F.Context,
+  swapped: read Set<(Size, Size)>,
   chart: Chart<F> = Chart<F> {},
   item_ids: Map<Item, Size> = Map(),
   agenda: Heap<(Int, Size)> = Heap(),                   // Each has a cost and an item.
@@ -97,6 +99,7 @@ fn Parser.run(edit self) {
   while @agenda.pop((a, b) => a < b) is some((cost, id)) {
     invariant @is_sound() and @chart.grew_from(old @chart)
 
+    if @chart.sentences.first() is some(best) and cost > @chart.items[best].cost { return }
     if cost > @chart.items[id].cost { continue }  // A cheaper way was found after this was queued.
     if @wanted is :cheapest and not @keep_if_useful(id) { continue }
 
@@ -144,20 +147,21 @@ fn Parser.predict(edit self, place: Size, category: Size) {
   @meetings[(place, category)] = Meeting {}
 
   grammar = @grammar
-  for rule in grammar.categories[category].rules { @begin(rule, place, place) }
+  for rule in grammar.categories[category].rules { @begin(rule, place, place, 0) }
   if place == @words.size { return }
   for entry in copy @words[place] {
-    if grammar.rules[entry].head.category == category { @begin(entry, place, place + 1) }
+    if grammar.rules[entry].head.category != category { continue }
+    @begin(entry, place, place + 1, Int(@swapped.has((place, entry))))
   }
 }
 
-fn Parser.begin(edit self, rule: Size, start: Size, end: Size) {
+fn Parser.begin(edit self, rule: Size, start: Size, end: Size, cost: Int) {
   proved require @is_sound()
   proved require can_begin(@grammar, @words, rule, start, end)
   claim @is_sound() and @chart.grew_from(old @chart)
 
   state = @state_id(F.begin(@grammar.rules[rule]))
-  @add(Item { kind: :partial(rule, 0), start, end, state }, 0, :begun)
+  @add(Item { kind: :partial(rule, 0), start, end, state }, cost, :begun)
 }
 
 fn Parser.continue_rule(edit self, id: Size, rule_id: Size, position: Size) {

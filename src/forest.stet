@@ -14,6 +14,17 @@ type Count = Int?
 pub type Forest { items: List<Found>, sentences: List<Size>, counts: List<Count> }
 
 pub fn Forest.new(take items: List<Found>, take sentences: List<Size>) -> Forest {
+  var counts = List<Count>.filled(items.size, 0)
+  for id in parts_first(items, sentences) {
+    counts[id] = total(items[id].ways.map(way => count_way(counts, way)))
+  }
+
+  Forest { items, sentences, counts }
+}
+
+// Returns the sentences and the items that they're made from, each after its parts. No item is made
+// from itself, since a grammar has no cycles.
+pub fn parts_first(items: [Found], sentences: [Size]) -> List<u32> {
   made_from = Graph.of(items, (edit edges, found) => {
     for way in found.ways {
       match way {
@@ -24,15 +35,8 @@ pub fn Forest.new(take items: List<Found>, take sentences: List<Size>) -> Forest
     }
   })
 
-  // No item is made from itself, since a grammar has no cycles, so its parts are counted first.
-  var counts = List<Count>.filled(items.size, 0)
-
   // allow(slow-guard): it looks at each sentence once, which the search does anyway.
-  for id in made_from.postorder(sentences.map(id => Int(id))) {
-    counts[id] = total(items[id].ways.map(way => count_way(counts, way)))
-  }
-
-  Forest { items, sentences, counts }
+  made_from.postorder(sentences.map(id => Int(id)))
 }
 
 pub fn Forest.count(self) -> Int? { total(@sentences.map(id => @counts[id])) }
