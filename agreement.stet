@@ -14,6 +14,7 @@ import ./src/bindings { Bindings }
 import ./src/chart
 import ./src/checked { Consistent }
 import ./src/clashes
+import ./src/corrections
 import ./src/forest { Forest }
 import ./src/grammar
 import ./src/notation
@@ -33,6 +34,8 @@ pub type Clash = clashes.Clash
 pub type Side = clashes.Side
 pub type Cause = clashes.Cause
 pub type Stuck = shape.Stuck
+pub type Correction = corrections.Correction
+pub type Change = corrections.Change
 
 pub type Outcome =
   | accepted(Readings)  // It has at least one consistent reading.
@@ -146,6 +149,17 @@ pub fn Grammar.parse_words(self, words: [Text]) -> Outcome {
   }
 
   :mistake(clashes.explain(@compiled.value, words, closest))
+}
+
+// Returns the first few corrections of a sentence that has already been split into words. Their
+// texts are their words joined by spaces.
+pub fn Grammar.correct_words(
+  self,
+  words: [Text],
+  most: Size,
+  keep: [Int] = [],
+) -> List<Correction> {
+  corrections.find(@compiled.value, words, most, keep)
 }
 
 // All of a sentence's consistent readings. There can be billions, so each is built when it's asked
