@@ -151,15 +151,22 @@ pub fn Grammar.parse_words(self, words: [Text]) -> Outcome {
   :mistake(clashes.explain(@compiled.value, words, closest))
 }
 
-// Returns the first few corrections of a sentence that has already been split into words. Their
-// texts are their words joined by spaces.
+// Returns the first few ways to correct an agreement mistake, by swapping the fewest words for
+// forms on their `=` lines. It leaves the words at the positions in `keep` alone. Other outcomes
+// have none.
+pub fn Grammar.correct(self, text: Str, most: Size, keep: [Int] = []) -> List<Correction> {
+  corrections.find(@compiled.value, @split(text), text, most, keep)
+}
+
+// Corrects a sentence that has already been split into words. Each correction's text is its words
+// joined by spaces.
 pub fn Grammar.correct_words(
   self,
   words: [Text],
   most: Size,
   keep: [Int] = [],
 ) -> List<Correction> {
-  corrections.find(@compiled.value, words, most, keep)
+  corrections.find(@compiled.value, words, none, most, keep)
 }
 
 // All of a sentence's consistent readings. There can be billions, so each is built when it's asked

@@ -3,9 +3,10 @@
 import ./bindings { Bindings }
 import ./chart { NoContext }
 import ./grammar { Grammar }
+import ./layout { Layout }
 import ./sentence { Form }
 import ./shape
-import ./swaps { Swap }
+import ./swaps
 
 // Positions count words, from 0.
 pub data Change { position: Size, typed: Text, replacement: Text }
@@ -13,7 +14,14 @@ pub data Change { position: Size, typed: Text, replacement: Text }
 // Its changes are in order of position.
 pub data Correction { changes: List<Change>, words: List<Text>, text: Text }
 
-pub fn find(grammar: Grammar, words: [Text], most: Size, keep: [Int]) -> List<Correction> {
+// `text` is what the words were split from, or none if they're the caller's own split.
+pub fn find(
+  grammar: Grammar,
+  words: [Text],
+  text: Str?,
+  most: Size,
+  keep: [Int],
+) -> List<Correction> {
   if not is_mistake(grammar, words) { return [] }
 
   var forms = sentence.look_up_forms(grammar, words)
@@ -22,7 +30,11 @@ pub fn find(grammar: Grammar, words: [Text], most: Size, keep: [Int]) -> List<Co
   }
 
   choices = swaps.fewest(grammar, sentence.look_up(grammar, words), forms, most)
-  choices.map(choice => corrected(grammar, words, forms, choice))
+  typed = text.map(whole => Layout(whole, words))
+  choices.map(choice => {
+    chosen = choice.map(swap => (swap.position, copy forms[swap.position][swap.form]))
+    corrected(grammar, words, typed, chosen)
+  })
 }
 
 // A swap can change a word's category, so it could also mend a sentence that isn't a mistake.
@@ -40,14 +52,33 @@ fn accepts(grammar: Grammar, words: [Text]) -> Bool {
     and not chart.parse<Bindings>(grammar, entries, :all, NoContext {}).sentences.is_empty()
 }
 
-fn corrected(grammar: Grammar, typed: [Text], forms: [List<Form>], choice: [Swap]) -> Correction {
+// The text usually has the accepted words as one of its splits, and then it needn't be parsed.
+fn accepts_text(grammar: Grammar, text: Str, accepted: List<Text>) -> Bool {
+  splits = sentence.splits(grammar, text)
+  splits.has(accepted) or splits.any(words => accepts(grammar, words))
+}
+
+fn corrected(
+  grammar: Grammar,
+  typed: [Text],
+  layout: Layout?,
+  chosen: [(Size, Form)],
+) -> Correction {
   var words = copy typed, changes = List<Change>()
-  for Swap { position, form } in choice {
-    replacement = forms[position][form].word
-    words[position] = replacement
-    changes.push(Change { position, typed: typed[position], replacement })
+  for (position, form) in chosen {
+    words[position] = form.word
+    changes.push(Change { position, typed: typed[position], replacement: form.word })
   }
 
   if not accepts(grammar, words) { panic("a correction's words are accepted") }
-  Correction { changes, words, text: words.join(" ") }
+
+  text = if layout is some(as_typed) {
+    as_typed.with_forms(chosen, tried => accepts_text(grammar, tried, words))
+      else panic("spaces can set the words apart")
+  } else {
+    words.join(" ")
+  }
+
+  if not accepts_text(grammar, text, words) { panic("a correction's text is accepted") }
+  Correction { changes, words, text }
 }

@@ -66,7 +66,7 @@ pub fn read_word_list(text: Str) -> WordList fails GrammarError {
 // could differ. Joiners are kept, since they change how a word looks.
 pub fn visible(text: Str) -> Text { unicode.split_where(text, is_invisible).join("") }
 
-fn is_invisible(c: Char) -> Bool {
+pub fn is_invisible(c: Char) -> Bool {
   c is '\u{ad}' | '\u{200b}' | '\u{2060}' | '\u{feff}'  // These allow or forbid a line break.
     or c is '\u{61c}' | '\u{200e}' | '\u{200f}'  // These and the rest set the direction.
     or c is '\u{202a}'..='\u{202e}' | '\u{2066}'..='\u{2069}'
