@@ -1,21 +1,26 @@
 // Writes a correction into the text that was typed, and leaves the rest of that text as it was.
 
 import unicode
-import ./notation { is_invisible }
-import ./sentence { Form }
+import ./notation { is_invisible, visible }
+import ./sentence { Form, end_marks }
 
 // A word or a mark, with the spaces and invisible characters that come before it.
 data Piece { before: Text, text: Text, is_new: Bool = false }
 
-// There's a piece for each word, and then one for each final mark that was dropped.
-pub type Layout { pieces: List<Piece>, after: Text }
+// There's a piece for each word, and then one for each final mark that was dropped. But if the last
+// word is a mark that serves twice, as in `in.` `.`, it's shared and has no piece of its own.
+pub type Layout { pieces: List<Piece>, after: Text, shares_mark: Bool }
 
 // The words have to be one of the text's splits.
 pub fn Layout.new(text: Str, words: [Text]) -> Layout {
   var pieces = List<Piece>(), rest = text
   loop {
     (before, next) = unicode.split_prefix_where(rest, c => c.is_space() or is_invisible(c))
-    if next.is_empty() { return Layout { pieces, after: before } }
+    if next.is_empty() {
+      shares_mark = words.last() is some(last)
+        and not (pieces.get(words.size - 1) is some(piece) and visible(piece.text) == last)
+      return Layout { pieces, after: before, shares_mark }
+    }
 
     end = end_of_visible(next, words.get(pieces.size)?.size else 1)
     pieces.push(Piece { before, text: next[..end] })
@@ -42,7 +47,45 @@ pub fn Layout.with_forms(self, swaps: [(Size, Form)], is_accepted: fn(Str) -> Bo
     swapped.pieces[position].is_new = true
   }
 
-  swapped.spaced(is_accepted)
+  (last, form) = swaps.last() else return swapped.spaced(is_accepted)
+  if not @pieces[last + 1..].all(piece => end_marks.has(piece.text)) {
+    return swapped.spaced(is_accepted)
+  }
+
+  // The later endings are for a grammar that needs a doubled mark, or has no place for the old
+  // word's own.
+  marked = swapped.with_marks_after(last, @final_marks_in(last, form))
+  marked.undoubled_after(last).spaced(is_accepted)
+    else marked.spaced(is_accepted)
+    else swapped.spaced(is_accepted)
+}
+
+// Returns the marks at the end of a typed word that are the sentence's, or the sentence's too. Only
+// final marks can follow the word.
+fn Layout.final_marks_in(self, position: Size, form: Form) -> Text {
+  if not form.dropped.is_empty() { return form.dropped }
+
+  mark: Text = visible(@pieces[position].text).last_bytes(1)
+  if end_marks.has(mark) and (@shares_mark or position == @pieces.size - 1) { mark } else { "" }
+}
+
+fn Layout.with_marks_after(self, position: Size, marks: Str) -> Layout {
+  added = marks.chars.map(mark => Piece { before: "", text: "{mark}" })
+  Layout { ..self, pieces: @pieces[..position + 1] + added + @pieces[position + 1..] }
+}
+
+// Lets a new word stand for the final marks that touch it, as far as it ends in them.
+fn Layout.undoubled_after(take self, position: Size) -> Layout {
+  var marks = "", count = 0
+  while @touches_previous(position + 1 + marks.size) {
+    marks.add(@pieces[position + 1 + marks.size].text)
+    if @pieces[position].text.ends_with(marks) { count = marks.size }
+  }
+
+  unseen = @pieces[position + 1..][..count].map(piece => copy piece.before).join("")
+  @pieces[position].text.add(unseen)
+  @pieces.remove_range(position + 1, position + 1 + count)
+  self
 }
 
 // A new word may be listed with a mark that it now touches, as "mar." is, and would take that mark

@@ -7,7 +7,7 @@ import ./notation { visible }
 // Each mark is one character.
 const opening_marks: List<Text> = ["(", "[", "\"", "“", "„", "«", "¿", "¡"]
 const closing_marks: List<Text> = [".", ",", ";", ":", "!", "?", "…", ")", "]", "\"", "”", "“", "»"]
-const end_marks: List<Text> = [".", "!", "?"]  // Each of these is one byte.
+pub const end_marks: List<Text> = [".", "!", "?"]  // Each of these is one byte.
 
 // Says whether this is one of the marks that are split off words.
 pub fn is_mark(word: Str) -> Bool { opening_marks.has(word) or closing_marks.has(word) }
