@@ -1,0 +1,146 @@
+// Corrects texts on random grammars whose words are easily confused, since they differ only in a
+// capital or a mark. The model finds forms as the ticket says, and parses every way to swap them.
+
+import agreement { Correction, Grammar }
+import random { Rng }
+import ./worlds
+
+const spellings: List<Text> = [
+  "in", "in.", "In", "in!", "in.)", "(in", "on", "on.", "mW", "..", ".)", ".", ".", "!", "(", ")",
+]
+
+const endings: List<Text> = ["", "", ".", ".", ".", "!", "..", ".!", "\t.", "?\t"]
+
+fn is_mark(word: Str) -> Bool { word is "." | "!" | "(" | ")" }
+
+fn is_accepted(grammar: Grammar, text: Str) -> Bool { grammar.parse(text) is :accepted(_) }
+
+fn with_capital(word: Str) -> Text { word.replace("in", "In").replace("on", "On") }
+
+// Returns the typed word and then its other forms, in order.
+fn choices_at(grammar: Grammar, lines: [List<Text>], typed: [Text], at: Size) -> List<Text> {
+  var found: List<Text> = [typed[at]]
+  while at == typed.size - 1
+      and found[0].last_bytes(1) is "." | "!"
+      and grammar.parse_words([found[0].last_bytes(1)]) is :unknown_words(_) {
+    found.insert(0, copy found[0][..found[0].size - 1])
+  }
+
+  has_capital = typed[..at].all(word => word == "(") and typed[at].chars.any(c => c is 'I' | 'O')
+  if has_capital { found.append(found.map(word => word.lower_ascii())) }
+
+  forms = lines.filter(line => line.any(word => found.has(word))).flat_map(line => line)
+  Set.of([typed[at]] + forms.map(form => if has_capital { with_capital(form) } else { copy form }))
+    .keys()
+}
+
+// Returns the words of each correction.
+fn model(grammar: Grammar, lines: [List<Text>], typed: [Text]) -> List<List<Text>> {
+  var all: List<List<Text>> = [[]]
+  for at in 0..typed.size {
+    choices = choices_at(grammar, lines, typed, at)
+    all = all.flat_map(start => choices.map(next => start + [next]))
+  }
+
+  for count in 1..=typed.size {
+    found = all.filter(words => {
+      List.filled_by(typed.size, at => Int(words[at] != typed[at])).sum() == count
+        and grammar.parse_words(words) is :accepted(_)
+    })
+
+    if not found.is_empty() { return found }
+  }
+
+  []
+}
+
+// Its spaces are tabs, to tell them from those that a correction adds.
+fn random_text(edit rng: Rng, words: [Text]) -> Text {
+  var text = ""
+  for at, word in words {
+    may_touch = at > 0 and (words[at - 1] == "(" or (is_mark(word) and word != "("))
+    if at > 0 and not (may_touch and rng.chance(0.8)) { text.add("\t") }
+    text.add(if at == 0 and rng.chance(0.3) { with_capital(word) } else { copy word })
+  }
+
+  text + endings[rng.below(endings.size)]
+}
+
+fn without_ending(text: Str) -> Text { text.replace("\t", "").replace(" ", "").trim_chars(marks) }
+
+const marks = ascii_set(".!?")
+
+type Seen = no_correction | as_typed | added_space | lost_mark | other_split
+
+fn check_text(grammar: Grammar, typed: Str, correction: Correction) -> Seen {
+  text = correction.text
+  expect is_accepted(grammar, text) and text.count("\t") == typed.count("\t")
+  expect without_ending(text) == without_ending(correction.words.join(""))
+  for at, byte in text.bytes {
+    if byte == ' ' { expect not is_accepted(grammar, text[..at] + text[at + 1..]) }
+  }
+
+  final = typed.trim().last_bytes(1)
+  if final is "." | "!" | "?" and not text.trim().ends_with(final) {
+    expect correction.changes.last()?.typed.ends_with(final) == true
+    expect not is_accepted(grammar, text.trim() + final)
+    return :lost_mark
+  }
+
+  if text.contains(" ") { return :added_space }
+  if grammar.split(text) == correction.words { :as_typed } else { :other_split }
+}
+
+fn compare(seed: u64) -> List<Seen> {
+  var rng = random.new(seed), seen = List<Seen>()
+  world = worlds.random_world(edit rng)
+  var listed = Set.of(rng.sample(spellings, 8)).keys()
+  if listed.find_where(word => is_mark(word)) is some(at) { listed.swap(at, rng.below(3)) }
+  spelled_as =
+    Map.of(world.words(), word => (copy word, copy listed[world.words().find(word) else 0]))
+  forms = listed.first_items(5).filter(word => not is_mark(word))
+  if forms.size < 2 { return seen }
+
+  lines = List.filled_by(2, _ => rng.sample(forms, rng.between(2, forms.size)))
+  with_marks = forms.flat_map(word => ["{word}.", "{word}!", "{word})", "({word}"].list())
+  spare = listed + with_marks.filter(_ => rng.chance(0.4))
+  spelled = worlds.with_spellings(world, word => spelled_as.get(word) else word)
+  word_list = worlds.word_list_text(spelled)
+    + "{spare.join(" ")}: Spare\n"
+    + lines.map(line => "= {line.join(" ")}\n").join("")
+  grammar = Grammar(worlds.rules_text(spelled), word_list) catch e {
+    expect e.message.contains("can be made of just itself")
+    return seen
+  }
+
+  for _ in 0..8 {
+    words = worlds.random_sentence(edit rng, world, 5).map(word => copy spelled_as[word])
+    text = random_text(edit rng, words)
+    corrections = grammar.correct(text, 9999)
+    if grammar.parse(text) is not :mistake(_) {
+      expect corrections.is_empty()
+      continue
+    }
+
+    expect corrections.map(each => copy each.words) == model(grammar, lines, grammar.split(text))
+    if corrections.is_empty() { seen.push(:no_correction) }
+    for correction in corrections { seen.push(check_text(grammar, text, correction)) }
+  }
+
+  seen
+}
+
+test "a text's corrections are the model's, and keep to what was typed" (seed: u64) {
+  set_time_limit(120s)
+  _ = compare(seed)
+}
+
+test "a fixed run of texts is corrected, with every kind of change to the text" {
+  set_time_limit(120s)
+  var seen = Map<Seen, Int>()
+  for seed in 0..4000 {
+    for kind in compare(u64(seed)) { seen.increment(kind) }
+  }
+
+  expect Seen.all.all(kind => seen[kind] >= 5)
+}
