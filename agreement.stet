@@ -67,6 +67,11 @@ pub fn Grammar.parse(self, text: Str) -> Outcome {
     if @parse_words(words) is :accepted(_) { result is :accepted(_) }
   }
 
+  // Corrections check their texts by this quicker test.
+  claim every words in sentence.splits(@compiled.value, text) {
+    if corrections.accepts(@compiled.value, words) returns true { result is :accepted(_) }
+  }
+
   (_, outcome) = @best_of(sentence.splits(@compiled.value, text))
   outcome
 }
@@ -87,9 +92,16 @@ fn Grammar.best_of(self, splits: [List<Text>]) -> (Size, Outcome) {
   // No split does better, and none before it does as well.
   claim every words in splits { rank(result.1) <= rank(@parse_words(words)) }
   claim every words in splits[..result.0] { rank(result.1) < rank(@parse_words(words)) }
+  claim every words in splits {
+    if corrections.accepts(@compiled.value, words) returns true { result.1 is :accepted(_) }
+  }
 
   var best: Size = 0, outcome = @parse_words(splits[0])
   for at in 1..splits.size {
+    invariant every words in splits[..at] {
+      if corrections.accepts(@compiled.value, words) returns true { outcome is :accepted(_) }
+    }
+
     if outcome is :accepted(_) { break }
     other = @parse_words(splits[at])
     if rank(other) < rank(outcome) {
@@ -118,6 +130,10 @@ pub fn Grammar.parse_words(self, words: [Text]) -> Outcome {
   claim if result is :mistake(_) {
     shape.find_stuck returned none and checked.is_sentence returned true
   }
+
+  // Corrections use these quicker tests.
+  claim if corrections.accepts(@compiled.value, words) returns true { result is :accepted(_) }
+  claim if corrections.is_mistake(@compiled.value, words) returns true { result is :mistake(_) }
 
   entries = sentence.look_up(@compiled.value, words)
   var unknown = List<UnknownWord>()
@@ -155,6 +171,21 @@ pub fn Grammar.parse_words(self, words: [Text]) -> Outcome {
 // forms on their `=` lines. It leaves the words at the positions in `keep` alone. Other outcomes
 // have none.
 pub fn Grammar.correct(self, text: Str, most: Size, keep: [Int] = []) -> List<Correction> {
+  claim result.size <= most
+  claim if @parse_words(@split(text)) returns outcome {
+    result.is_empty() or outcome is :mistake(_)
+  }
+
+  claim every correction in result {
+    if @parse_words(correction.words) returns outcome { outcome is :accepted(_) }
+  }
+
+  claim every correction in result {
+    if @parse(correction.text) returns outcome { outcome is :accepted(_) }
+  }
+
+  claim every correction in result { corrections.keeps(correction.words, @split(text), keep) }
+
   corrections.find(@compiled.value, @split(text), text, most, keep)
 }
 
@@ -166,6 +197,18 @@ pub fn Grammar.correct_words(
   most: Size,
   keep: [Int] = [],
 ) -> List<Correction> {
+  claim result.size <= most
+  claim if @parse_words(words) returns outcome { result.is_empty() or outcome is :mistake(_) }
+  claim every correction in result {
+    if @parse_words(correction.words) returns outcome { outcome is :accepted(_) }
+  }
+
+  claim every correction in result {
+    if @parse(correction.text) returns outcome { outcome is :accepted(_) }
+  }
+
+  claim every correction in result { corrections.keeps(correction.words, words, keep) }
+
   corrections.find(@compiled.value, words, none, most, keep)
 }
 

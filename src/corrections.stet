@@ -22,13 +22,16 @@ pub fn find(
   most: Size,
   keep: [Int],
 ) -> List<Correction> {
-  if not is_mistake(grammar, words) { return [] }
-
-  var forms = sentence.look_up_forms(grammar, words)
-  for position in keep {
-    if 0 <= position < words.size { forms[position].clear() }
+  claim result.size <= most and (result.is_empty() or is_mistake(grammar, words))
+  claim every correction in result {
+    accepts(grammar, correction.words)
+      and accepts_text(grammar, correction.text, correction.words)
+      and keeps(correction.words, words, keep)
   }
 
+  if not is_mistake(grammar, words) { return [] }
+
+  forms = free_forms(grammar, words, keep)
   choices = swaps.fewest(grammar, sentence.look_up(grammar, words), forms, most)
   typed = text.map(whole => Layout(whole, words))
   choices.map(choice => {
@@ -37,8 +40,29 @@ pub fn find(
   })
 }
 
+// Returns each word's forms, but none for a word that's kept.
+fn free_forms(grammar: Grammar, words: [Text], keep: [Int]) -> List<List<Form>> {
+  claim every position in keep {
+    if 0 <= position < result.size { result[position].is_empty() }
+  }
+
+  var forms = sentence.look_up_forms(grammar, words)
+  for position in keep {
+    if 0 <= position < forms.size { forms[position].clear() }
+  }
+
+  forms
+}
+
+// Whether no word was added or dropped, and those at the kept positions are as they were typed.
+pub spec fn keeps(words: [Text], typed: [Text], keep: [Int]) -> Bool {
+  words.size == typed.size and every position in keep {
+    if 0 <= position < typed.size { words[position] == typed[position] }
+  }
+}
+
 // A swap can change a word's category, so it could also mend a sentence that isn't a mistake.
-fn is_mistake(grammar: Grammar, words: [Text]) -> Bool {
+pub fn is_mistake(grammar: Grammar, words: [Text]) -> Bool {
   entries = sentence.look_up(grammar, words)
   entries.all(its_entries => not its_entries.is_empty())
     and not accepts(grammar, words)
@@ -46,7 +70,7 @@ fn is_mistake(grammar: Grammar, words: [Text]) -> Bool {
 }
 
 // This is quicker than parsing, which would go on to explain a mistake.
-fn accepts(grammar: Grammar, words: [Text]) -> Bool {
+pub fn accepts(grammar: Grammar, words: [Text]) -> Bool {
   entries = sentence.look_up(grammar, words)
   entries.all(its_entries => not its_entries.is_empty())
     and not chart.parse<Bindings>(grammar, entries, :all, NoContext {}).sentences.is_empty()
@@ -64,6 +88,11 @@ fn corrected(
   layout: Layout?,
   chosen: [(Size, Form)],
 ) -> Correction {
+  claim accepts(grammar, result.words) and accepts_text(grammar, result.text, result.words)
+  claim result.words.size == typed.size and every at in 0..typed.size {
+    result.words[at] == typed[at] or any swap in chosen { swap.0 == at }
+  }
+
   var words = copy typed, changes = List<Change>()
   for (position, form) in chosen {
     words[position] = form.word

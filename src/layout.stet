@@ -131,6 +131,8 @@ fn Layout.take_out(
   edit spaces: Set<Size>,
   is_accepted: fn(Str) -> Bool,
 ) -> Bool {
+  decreases candidates.size
+
   if candidates.is_empty() { return false }
 
   fewer = spaces.difference(Set.of(candidates))

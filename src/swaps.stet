@@ -19,6 +19,8 @@ pub fn fewest(
   forms: [List<Form>],
   most: Size,
 ) -> List<List<Swap>> {
+  claim result.size <= most
+
   if most == 0 { return [] }
 
   offers = new_entries(typed, forms)
