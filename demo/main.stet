@@ -1,5 +1,5 @@
-// A program that uses the package. It marks some Spanish homework, and then reads commands whose
-// units have to suit each other.
+// A program that uses the package. It marks and corrects some Spanish homework, and then reads
+// commands whose units have to suit each other.
 
 import agreement { Grammar, Outcome, Reading }
 
@@ -18,9 +18,17 @@ const spanish_words = """
   gatos perros: N[number=plural, gender=masculine]
   artista: N[number=singular]   # It can be of either gender.
   negros:  Adj[number=plural, gender=masculine]
+  famoso:  Adj[number=singular, gender=masculine]
   famosa:  Adj[number=singular, gender=feminine]
   canta duerme:   V[number=singular]
   cantan duermen: V[number=plural]
+
+  = el la los
+  = gato gatos
+  = perro perros
+  = famoso famosa
+  = canta cantan
+  = duerme duermen
   """
 
 const command_rules = """
@@ -63,6 +71,7 @@ fn main() {
     "El pez duerme.",
   ] {
     Console.print("{sentence}\n  {verdict(spanish.parse(sentence))}")
+    for correction in spanish.correct(sentence, 3) { Console.print("  try: {correction.text}") }
   }
 
   commands = Grammar(command_rules, command_words)

@@ -5,10 +5,14 @@ const expected = """
     correct
   El artista famosa canta.
     "El" has gender=masculine, but "famosa" has gender=feminine
+    try: El artista famoso canta.
+    try: La artista famosa canta.
   Los gato negros duermen.
     "Los" has number=plural, but "gato" has number=singular
+    try: Los gatos negros duermen.
   El gato y el perro duerme.
     "El gato y el perro" has number=plural, but "duerme" has number=singular
+    try: El gato y el perro duermen.
   El duerme gato.
     word 2 doesn't fit (expected: N)
   El pez duerme.
@@ -19,7 +23,7 @@ const expected = """
     "km" has measures=length, but "kg" has measures=mass
   """
 
-test "the demo marks each sentence" {
+test "the demo marks each sentence, and corrects the mistakes" {
   var stdout = FakeStdout.new()
   code = with Console = edit stdout, Log = FakeLog.new() { main() }
   expect code == 0
