@@ -2,7 +2,7 @@
 
 A Stet package that parses sentences under rules whose parts must agree in features such as number,
 gender or unit. It returns the consistent readings, or else a reading with the fewest broken
-agreements and the two words that clash in each.
+agreements and the two words that clash in each. It can also tell a learner what to write instead.
 
 Add it to your program with `stet add PATH/TO/THIS/FOLDER local/agreement`. It uses no ports.
 
@@ -44,7 +44,7 @@ word 2 should be: N
 unknown: fox
 ```
 
-[demo/main.stet](demo/main.stet) marks Spanish homework, and reads commands with units.
+[demo/main.stet](demo/main.stet) marks and corrects Spanish homework, and reads commands with units.
 
 ## Writing a grammar
 
@@ -65,10 +65,12 @@ Each line has one rule or listing, and `#` begins a comment. A sentence is what 
 | `the: Det` | A feature that's left out agrees with anything. |
 | `"12:30": Time` | Quote a word that has a colon or a `#`. `"""` is the quote mark itself. |
 | `<number>: Num[num=pl]` | Any numeral, such as 12 or -2.5. Adding `1: Num[num=sg]` makes an exception. |
+| `= der die das` | These are forms of one word, which a correction may swap. With a colon outside quotes or a comment, the line lists the word `=` instead. |
 
 `Grammar(rules, word_list)` fails with a `GrammarError`, which has the line, if the text is
 malformed, if a rule uses a category that has no rule and no word, or if rules can go round in a
-circle for ever without using up a word.
+circle for ever without using up a word. It also fails at an `=` line that has fewer than two different
+words, `<number>`, a lone punctuation mark, or a word that's neither listed nor quoted in a rule.
 
 ### Warnings
 
@@ -132,6 +134,50 @@ A `Reading` has its `words` and a list of `nodes`, with `root()` and `text_of(no
 `category`, `start`, `end`, `features`, its rule's `line` and `variables`, and its `children`, which
 are positions in `nodes`.
 
+## Corrections
+
+`grammar.correct(text, most)` returns up to `most` corrections of an agreement mistake. Each swaps some
+words for other forms, so that the sentence is accepted. Here are the rules at the top, with this list:
+
+```
+the: Det
+dog: N[num=sg]
+dogs: N[num=pl]
+sleeps: V[num=sg]
+sleep: V[num=pl]
+= dog dogs
+= sleep sleeps
+```
+```stet
+for correction in grammar.correct("The dog sleep!", 10) { Console.print(correction.text) }
+```
+```
+The dog sleeps!
+The dogs sleep!
+```
+
+`grammar.correct("The dog sleep!", 10, keep: [2])` leaves the word at position 2 alone, and so gives
+just the second. `grammar.correct_words(words, most, keep)` takes your own split. A `Correction` has its
+`text`, its `words` and its `changes`, each with a `position`, the word as `typed` and its `replacement`.
+
+- You get only those that swap the fewest words, among those that keep your positions. At the first
+  word where two differ, one that leaves it as typed comes first, and then the order of its `=` lines
+  decides. A word can be swapped for any that shares a line with it, but lines don't merge.
+- A typed word finds its forms as it finds its entries. A new word is spelled as on its line, and gets
+  your first word's capital unless it then wouldn't be found, as with `mW`.
+- The text keeps your spaces and punctuation. A final `.`, `!` or `?` stays, so "3 in." becomes "3 kg.",
+  and "3 kg." becomes "3 in.". For your own split, the text is the words joined by spaces.
+- The text is always accepted, and gives way where it has to. It gains a space, as in "el mar . fin"
+  where `mar.` is listed too. It doubles a mark if the grammar needs both. It loses a swapped word's own
+  final mark if the grammar has that mark but doesn't allow it there.
+
+The limits:
+- A correction never adds, drops or moves a word, so a sentence that's stuck or has an unknown word gets
+  none. Nor does a mistake that no swaps can mend.
+- It knows only the grammar, and not what the learner meant. The fewest swaps may change the meaning,
+  or use a reading that nobody intended, so keep the words that an exercise gives.
+- A numeral has forms only if it's listed by itself, and a lone punctuation mark has none.
+
 ## Speed
 
 With a small German grammar of four features, a sentence of 20 words takes under a millisecond, and
@@ -141,8 +187,16 @@ that allowed every bracketing took 10 s on 30 random words, each with three entr
 features. A list of 3,000 words took 5 s and 2 GB under `L -> W L | W`, so write a long one as
 `L -> L W | W`. Reading a grammar can be exponential too, if many parts of one rule can each be empty
 with different values: 16 such parts took a second. A sentence with three splits is parsed up to three
-times, even by `split`. Nothing is limited, so give sentences or grammars from strangers a CPU limit
-with `tasks.isolated`.
+times, even by `split`.
+
+Corrections are looked for only when you ask. That takes a parse with every form of every word, which is
+as slow as one of words that have all of those entries, and then a parse to check each correction. Of a
+billion corrections of 119 words, the first three took 1 ms, and the first 100,000 took 14 s. Ten with
+50,000 changes each took 6 s. Under `S -> S "and" S`, time can grow with the fourth power of the length:
+ten took 20 ms for 30 wrong clauses, and 1 s for 100. Each added space costs a few more parses, so a text
+that needed 1,000 took 4 s.
+
+Nothing is limited, so give sentences or grammars from strangers a CPU limit with `tasks.isolated`.
 
 ## What's proved, and what isn't
 
@@ -168,6 +222,9 @@ The proofs are about calls that return. Nothing proves that a call ends, or that
 - `parse(text)` gives just what `parse_words(split(text))` gives, and accepts the sentence if any of
   its splits is accepted. The step that chooses among splits picks the first of those that score best.
   Finding the splits, and scoring the outcomes that aren't accepted, are only tested.
+- Only an agreement mistake gets corrections, and no more than you asked for. A correction's `words` are
+  as many as yours, and are as you typed them at the positions that you keep. That you get any
+  correction at all is only tested.
 
 **Checked as it runs,** with a panic if it fails:
 - Whenever a sentence is accepted, its first reading is checked, even if you look only at the outcome
@@ -175,6 +232,7 @@ The proofs are about calls that return. Nothing proves that a call ends, or that
   its rule. Each other reading is checked when you ask for it. The count itself isn't checked.
 - A mistake's reading is a tree of your words with the features ignored, and it breaks as many
   agreements as the search counted, which is at least one.
+- Each correction is accepted, both as words and as text.
 
 **Only tested,** against slow models on thousands of random small grammars, which have quoted words,
 empty rules, entries with variables and repeated rules, and sentences of up to five words:
@@ -190,6 +248,11 @@ empty rules, entries with variables and repeated rules, and sentences of up to f
 - A sentence whose last word has three splits is answered by the best of them.
 - Which apostrophe is typed, in the grammar or the sentence, changes nothing but how words are spelled.
 - Every slip of the five kinds is warned of, once and in order, and nothing else is.
+- A mistake gets all of the corrections with the fewest swaps that the `=` lines allow, once each and in
+  order, with the right `changes`.
+- A correction's text has its words, each space that was added is needed, and your final mark is lost
+  only if the text isn't accepted with it.
+- Adding `=` lines changes no split, outcome or warning.
 
 A first word's capital is tested for every capital letter, and final marks and invisible characters on
 random word lists. Errors in the notation, the rest of splitting, numerals, accents and unknown words

@@ -163,6 +163,38 @@ test "the first few of a billion corrections come quickly" {
   ]
 }
 
+test "they come quickly even if each has billions of readings" {
+  set_time_limit(120s)
+  grammar = Grammar("S -> S S | W[n=?n] W[n=?n]", "a: W[n=1]\nb: W[n=2]\n= a b")
+  expect texts(grammar.correct("a b ".repeat(30), 3))
+    == ["a a ".repeat(30), "a a ".repeat(29) + "b b ", "a a ".repeat(28) + "b b a a "]
+}
+
+test "a correction can have thousands of changes" {
+  set_time_limit(120s)
+  corrections = english().correct("the dog sleep and ".repeat(5000) + "the dog sleeps", 2)
+  expect texts(corrections) == [
+    "the dog sleeps and ".repeat(5000) + "the dog sleeps",
+    "the dog sleeps and ".repeat(4999) + "the dogs sleep and the dog sleeps",
+  ]
+}
+
+test "the example in README.md is corrected as it shows" {
+  rules = "S -> NP[num=?n] V[num=?n]\nNP[num=?n] -> Det[num=?n] N[num=?n]"
+  word_list = """
+    the: Det
+    dog: N[num=sg]
+    dogs: N[num=pl]
+    sleeps: V[num=sg]
+    sleep: V[num=pl]
+    = dog dogs
+    = sleep sleeps
+    """
+  grammar = Grammar(rules, word_list)
+  expect texts(grammar.correct("The dog sleep!", 10)) == ["The dog sleeps!", "The dogs sleep!"]
+  expect texts(grammar.correct("The dog sleep!", 10, keep: [2])) == ["The dogs sleep!"]
+}
+
 test "my own split is corrected, and its text is its words joined by spaces" {
   expect english().correct_words(["These", "dog", "sleeps"], 10) == [
     Correction {
