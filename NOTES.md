@@ -89,7 +89,8 @@
 - A first word begins with a capital even if opening marks or apostrophes come before it, as in "'Tis".
   A new word's `i` becomes `I`, and never Turkish `İ`.
 - A correction's text keeps the invisible characters that I typed, apart from those inside a swapped word.
-- A swapped last word's own `.`, `!` or `?` is a final mark only if no other follows it, so "in.?"
-  becomes "kg?". One that was dropped to find the form always stays, so "mar..." becomes "mares...".
+- A swapped last word's own `.`, `!` or `?` goes with it if another final mark follows, so "in.?"
+  becomes "kg?". It stays if the split has it as a word too, or if it was dropped to find the form, so
+  "mar..." becomes "mares..." though `mar.` is listed.
 - A new word shares a final mark only if they touch, so "kg ." becomes "in. ." with my space.
 - If a space is needed and several places would do, it goes next to the new word.
