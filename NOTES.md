@@ -1,11 +1,9 @@
 # Notes
 
 ## Open questions about the spec
-1. Should a correction keep a final mark that would get it refused? Say that `S -> "add" Num Unit`
-   has no full stop, but another rule has `"."`, and "add 3 in." is corrected to `kg`. The dot was the
-   word's own, and "add 3 kg." isn't accepted. Rule 10 comes first, so the text is "add 3 kg".
-2. May a numeral be on an `=` line if only `<number>` covers it? For now it counts as not listed, so
-   `= 1 2` is refused until both have entries of their own.
+1. Should a correction join two words if that would get it refused? Say that `d'` joins the next word,
+   but `d'or` is listed too, as an adjective. Then "Il parle d'or." isn't cut, and isn't accepted where
+   `d'` `or` would be. Rule 10 comes first, so just that space stays: "Il parle d' or."
 
 ## Rules that must always hold
 1. In an accepted reading, each variable has one value throughout its rule.
@@ -32,6 +30,9 @@
 11. No such correction swaps fewer words, and I get all that swap as few, once each and in order, up to
     the number that I asked for.
 12. Adding `=` lines to a grammar never changes how a sentence is split or parsed.
+13. A text with no unknown words is split and parsed just the same after I add `+` lines.
+14. A text that's cut gets just the outcome that it would with a space at each cut.
+15. A grammar with no `+` line gives every answer as it did before there were such lines, and as fast.
 
 ## Other rules
 - One broken agreement is one feature of one part that differs from what its rule has for it. So in
@@ -82,6 +83,8 @@
 - Every rule counts in finding slips, even one that can never be finished or that nothing leads to.
 - The `=` of a line of forms needs no space after it. Words on it that differ only in their apostrophes,
   or in how an accent is typed, are one word. Case matters there, even for the first.
+- A numeral that only `<number>` covers counts as not listed, so `= 1 2` is refused until both have
+  entries of their own.
 - A typed word that finds several listed words, as a first "Sie" finds `Sie` and `sie`, has the `=`
   lines of them all, in the word list's order. A new word is spelled as on the first that has it.
 - Corrections are told apart by their words. So a last word's forms `in` and `in.` can make two
@@ -92,5 +95,16 @@
 - A swapped last word's own `.`, `!` or `?` goes with it if another final mark follows, so "in.?"
   becomes "kg?". It stays if the split has it as a word too, or if it was dropped to find the form, so
   "mar..." becomes "mares..." though `mar.` is listed.
+- A swapped word's own final mark goes if the text wouldn't be accepted with it. If `S -> "add" Num Unit`
+  has no full stop, but another rule has `"."`, then "add 3 in." corrected to `kg` is "add 3 kg".
 - A new word shares a final mark only if they touch, so "kg ." becomes "in. ." with my space.
-- If a space is needed and several places would do, it goes next to the new word.
+- If a space is needed and several places would do, it goes next to the new word, but after a joining
+  word only as a last resort.
+- The `+` of a line of joining words needs no space after it, and a word may be repeated. Any of the
+  three apostrophes will do there, but case matters. A faulty `=` line is reported before a faulty `+` line.
+- A word is cut only once its marks are split off, so a joining word that begins with an opening mark
+  never cuts one. A listed last word isn't cut in its other splits, so `l'in.` isn't tried as `l'` `in` `.`.
+- A correction gains one space at a cut if the joining word is swapped for one that doesn't join, so
+  "L'hommes" becomes "Les hommes".
+- A correction loses every kind of space after a joining word, even before a mark that's a word. It
+  keeps the space before a final mark that's dropped. Where a space has to stay, it's as I typed it.
