@@ -60,6 +60,7 @@ pub type Grammar {
   pub readonly longest_word: Size = 0,  // In bytes.
   pub readonly warnings: List<Warning> = [],
   pub readonly forms: Forms = Forms(),
+  pub readonly joining_keys: Set<Text> = Set(),  // Of the words on `+` lines.
   category_ids: Map<Text, Size> = Map(),
   rule_ids: Map<RuleKey, Size> = Map(),
   entries: Map<Text, List<Size>> = Map(),
@@ -72,7 +73,7 @@ data RuleKey { entry_variables: List<Text?>?, head: Symbol, body: List<Symbol> }
 
 pub fn Grammar.new(rules_text: Str, word_list: Str) -> Grammar fails GrammarError {
   rules = notation.read_rules(rules_text)
-  notation.WordList { listings, form_lines } = notation.read_word_list(word_list)
+  notation.WordList { listings, form_lines, join_lines } = notation.read_word_list(word_list)
   if rules.is_empty() {
     fail GrammarError { part: :rules, line: 1, message: "there are no rules" }
   }
@@ -111,6 +112,7 @@ pub fn Grammar.new(rules_text: Str, word_list: Str) -> Grammar fails GrammarErro
   grammar.refuse_cycles()
   grammar.set_aside_dead_ends()
   grammar.forms = forms.of_lines(form_lines, key => grammar.entries.has(key))
+  for line in join_lines { grammar.add_joining_words(line) }
   grammar.warnings = slips.find(rules, listings, grammar.unmade_categories())
   grammar
 }
@@ -164,6 +166,28 @@ fn Grammar.add_entry(edit self, word: Str, entry: notation.Symbol) {
 fn Grammar.add_number_entry(edit self, entry: notation.Symbol) {
   id = @add_rule(:entry, entry, [])
   push_entry(@rules, edit @number_entries, id)
+}
+
+fn Grammar.add_joining_words(edit self, line: notation.JoinLine) {
+  keys = line.words.map(word => word_key(word))
+  if @fault_in_joining(keys) is some(message) {
+    fail GrammarError { part: :word_list, line: line.line, message }
+  }
+
+  @joining_keys.extend(keys)
+}
+
+fn Grammar.fault_in_joining(self, keys: [Text]) -> Text? {
+  if keys.is_empty() { return "a line of joining words needs at least one word" }
+  for key in keys {
+    if not key.ends_with("'") {
+      return "{key} can't join, since it doesn't end in an apostrophe"
+    }
+
+    if not @entries.has(key) { return "{key} is neither listed nor quoted in a rule" }
+  }
+
+  none
 }
 
 // Adds to one word's entries, unless it has this one already, whatever its variables are called.

@@ -31,7 +31,14 @@ pub data Listing { line: Int, words: List<Text>, entries: List<Symbol> }
 // A line such as `= der die das`, whose words are forms of one word.
 pub data FormLine { line: Int, words: List<Text> }
 
-pub data WordList { listings: List<Listing> = [], form_lines: List<FormLine> = [] }
+// A line such as `+ l' d'`, whose words join the next one.
+pub data JoinLine { line: Int, words: List<Text> }
+
+pub data WordList {
+  listings: List<Listing> = [],
+  form_lines: List<FormLine> = [],
+  join_lines: List<JoinLine> = [],
+}
 
 // Returns a Rule for each alternative, in the order that they're written.
 pub fn read_rules(text: Str) -> List<Rule> fails GrammarError {
@@ -106,16 +113,18 @@ fn read_element(edit input: Scanner) -> Element {
 }
 
 fn read_word_line(edit input: Scanner, line: Int, edit list: WordList) {
-  if read_forms(input) is some(words) {
+  if read_words_after(input, "=") is some(words) {
     list.form_lines.push(FormLine { line, words })
+  } else if read_words_after(input, "+") is some(words) {
+    list.join_lines.push(JoinLine { line, words })
   } else {
     list.listings.push(read_listing(edit input, line))
   }
 }
 
-// Returns none if the line is a listing, as `= equals: N` is.
-fn read_forms(take input: Scanner) -> List<Text>? {
-  if not input.eat_token("=") { return none }
+// Returns none if the line doesn't begin with the sign, or is a listing, as `= equals: N` is.
+fn read_words_after(take input: Scanner, sign: Str) -> List<Text>? {
+  if not input.eat_token(sign) { return none }
 
   var words = List<Text>()
   while input.skip_to_token() is some(next) {

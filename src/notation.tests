@@ -42,6 +42,17 @@ test "a line that begins with = has forms, unless it has a colon outside quotes 
   expect read_word_list(each(`= a "b`, `"=" a b`, "a = b")) fails GrammarError { line: 1, .. }
 }
 
+test "a line that begins with + has joining words, unless it has a colon in the same way" {
+  list = read_word_list(" + l' \"a:b'\" # note: odd\n+d’\n+\n+ plus: N\n+1: N")
+  expect list.join_lines == [
+    JoinLine { line: 1, words: ["l'", "a:b'"] },
+    JoinLine { line: 2, words: ["d’"] },
+    JoinLine { line: 3, words: [] },
+  ]
+  expect list.listings.map(listing => listing.words) == [["+", "plus"], ["+1"]]
+  expect read_word_list(each(`+ "l'`, `"+" l'`, "l' + d'")) fails GrammarError { line: 1, .. }
+}
+
 test "a mistake in a rule is reported with its place" {
   expect rules_error("S -> A\nS -> B |") == "rules, line 2: expected a category at column 9"
   expect rules_error("| A") == "rules, line 1: expected a category at column 1"

@@ -1,0 +1,59 @@
+// A line such as `+ l' d'` is checked as the grammar loads.
+
+import agreement { Grammar, GrammarError }
+
+// The line is the twelfth of the word list.
+pub fn french(line: Str = "+ l'") -> Grammar {
+  rules = """
+    S -> NP[num=?n] V[num=?n] | S Adv
+    NP[num=?n] -> Det[num=?n, sound=?s] N[num=?n, sound=?s]
+    """
+  word_list = """
+    le: Det[num=sg, sound=consonant]
+    l': Det[num=sg, sound=vowel]
+    les: Det[num=pl]
+    homme Italie: N[num=sg, sound=vowel]
+    hommes: N[num=pl, sound=vowel]
+    dort: V[num=sg]
+    dorment: V[num=pl]
+    aujourd'hui: Adv
+    = le l' les
+    = homme hommes
+    = dort dorment
+    {line}
+    """
+  Grammar(rules, word_list)
+}
+
+fn error_of(line: Str) -> Text {
+  _ = french(line) catch e { return "{e}" }
+  "no error"
+}
+
+test "a line of joining words needs a word" {
+  expect error_of(each("+", "+  # l'"))
+    == "word list, line 12: a line of joining words needs at least one word"
+}
+
+test "a joining word has to end in an apostrophe" {
+  word = each("le", "aujourd'hui", "<number>")
+  expect error_of("+ {each("", "l' ")}{word}")
+    == "word list, line 12: {word} can't join, since it doesn't end in an apostrophe"
+}
+
+test "a joining word has to be listed or quoted in a rule, in the same case" {
+  word = each("d'", "L'")
+  expect error_of("+ l' {word}")
+    == "word list, line 12: {word} is neither listed nor quoted in a rule"
+  expect french("+ l'\n+ {word}") fails GrammarError { part: :word_list, line: 13, .. }
+}
+
+test "a line of joining words loads with no warnings, even before its words are listed" {
+  line = each("+ l’  # note: before a vowel", `+l' "l‘"`, "+ d'\nd’: Adv")
+  expect french(line).warnings().is_empty()
+  expect Grammar(`S -> "qu'" "il"`, "+ qu’").warnings().is_empty()
+}
+
+test "a line with a colon still lists the word +" {
+  expect french("+ plus: Adv").parse("Les hommes dorment + plus") is :accepted(_)
+}
