@@ -26,20 +26,64 @@ pub fn splits(grammar: Grammar, sentence: Str) -> List<List<Text>> {
   [words, words[..words.size - 1] + [bare, mark], words + [mark]]
 }
 
-// Punctuation is split off a word unless the word is listed with it, as "etc." might be. Marks that
-// end the sentence are dropped unless the grammar has them.
+// An unknown word is cut after a joining word, as if a space came there. Marks that end the
+// sentence are dropped unless the grammar has them.
 fn split(grammar: Grammar, sentence: Str) -> List<Text> {
   var words = List<Text>()
   seen = visible(sentence)
   for chunk in unicode.words(seen) {
-    (start, end) = find_word(grammar, chunk, is_first: words.all(word => opening_marks.has(word)))
-    for mark in chunk[..start].chars { words.push("{mark}") }
-    words.push(chunk[start..end])
-    for mark in chunk[end..].chars { words.push("{mark}") }
+    var rest = chunk, is_first = words.all(word => opening_marks.has(word))
+    while find_cut(grammar, rest, is_first) is some(cut) {
+      push_word(grammar, rest[..cut], is_first, edit words)
+      rest = rest[cut..]
+      is_first = false
+    }
+
+    push_word(grammar, rest, is_first, edit words)
   }
 
   while words.last() is some(last) and is_dropped_at_end(grammar, last) { _ = words.pop() }
   words
+}
+
+// Punctuation is split off a word unless the word is listed with it, as "etc." might be.
+fn push_word(grammar: Grammar, chunk: Str, is_first: Bool, edit words: List<Text>) {
+  (start, end) = find_word(grammar, chunk, is_first)
+  for mark in chunk[..start].chars { words.push("{mark}") }
+  words.push(chunk[start..end])
+  for mark in chunk[end..].chars { words.push("{mark}") }
+}
+
+// If the chunk's word is unknown, returns the end of the longest joining word that begins it.
+fn find_cut(grammar: Grammar, chunk: Str, is_first: Bool) -> Size? {
+  if grammar.joining_keys.is_empty() { return none }
+
+  // No word is listed with more apostrophes than it has bytes. So one with more is unknown however
+  // it goes on, and a long chain of joining words needn't be read to its end for each cut.
+  cuts = ends_of_apostrophes(chunk, grammar.longest_word + 1)
+  last = try cuts.last()
+  front = if cuts.size > grammar.longest_word { chunk[..last] } else { chunk }
+
+  (start, end) = find_word(grammar, front, is_first)
+  if not entries_at(grammar, front[start..end], is_first).is_empty() { return none }
+  cuts.last_where(cut => is_joining(grammar, chunk[start..cut], is_first))
+}
+
+// Returns where the first few apostrophes end.
+fn ends_of_apostrophes(chunk: Str, most: Int) -> List<Size> {
+  var ends = List<Size>()
+  for (at, c) in unicode.char_indices(chunk) {
+    if ends.size == most { break }
+    if is_apostrophe(c) { ends.push(at + c.utf8_size()) }
+  }
+
+  ends
+}
+
+fn is_joining(grammar: Grammar, word: Str, is_first: Bool) -> Bool {
+  key = word_key(word)
+  grammar.joining_keys.has(key)
+    or (is_first and lower_case_forms(key).any(form => grammar.joining_keys.has(form)))
 }
 
 fn is_dropped_at_end(grammar: Grammar, mark: Str) -> Bool {
@@ -194,7 +238,9 @@ fn begins_with_capital(word: Str) -> Bool {
 }
 
 fn split_before_letters(word: Str) -> (Str, Str) {
-  unicode.split_prefix_where(word, c => c is '\'' | '’' | '‘' or opening_marks.has("{c}"))
+  unicode.split_prefix_where(word, c => is_apostrophe(c) or opening_marks.has("{c}"))
 }
+
+fn is_apostrophe(c: Char) -> Bool { c is '\'' | '’' | '‘' }
 
 fn is_capital(c: Char) -> Bool { unicode.lower_char(c) != c }
