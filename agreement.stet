@@ -190,7 +190,7 @@ pub fn Grammar.correct(self, text: Str, most: Size, keep: [Int] = []) -> List<Co
 }
 
 // Corrects a sentence that has already been split into words. Each correction's text is its words
-// joined by spaces.
+// with spaces between them, except after a joining word.
 pub fn Grammar.correct_words(
   self,
   words: [Text],

@@ -33,7 +33,7 @@ pub fn find(
 
   forms = free_forms(grammar, words, keep)
   choices = swaps.fewest(grammar, sentence.look_up(grammar, words), forms, most)
-  typed = text.map(whole => Layout(whole, words))
+  typed = text.map(whole => Layout(whole, words, sentence.cuts(grammar, whole)))
   choices.map(choice => {
     chosen = choice.map(swap => (swap.position, copy forms[swap.position][swap.form]))
     corrected(grammar, words, typed, chosen)
@@ -85,7 +85,7 @@ fn accepts_text(grammar: Grammar, text: Str, accepted: List<Text>) -> Bool {
 fn corrected(
   grammar: Grammar,
   typed: [Text],
-  layout: Layout?,
+  as_typed: Layout?,
   chosen: [(Size, Form)],
 ) -> Correction {
   claim accepts(grammar, result.words) and accepts_text(grammar, result.text, result.words)
@@ -101,13 +101,23 @@ fn corrected(
 
   if not accepts(grammar, words) { panic("a correction's words are accepted") }
 
-  text = if layout is some(as_typed) {
-    as_typed.with_forms(chosen, tried => accepts_text(grammar, tried, words))
-      else panic("spaces can set the words apart")
-  } else {
-    words.join(" ")
-  }
-
+  text = written(grammar, words, as_typed, chosen) else panic("spaces can set the words apart")
   if not accepts_text(grammar, text, words) { panic("a correction's text is accepted") }
   Correction { changes, words, text }
+}
+
+// Returns the text for a correction's words.
+fn written(
+  grammar: Grammar,
+  words: List<Text>,
+  as_typed: Layout?,
+  chosen: [(Size, Form)],
+) -> Text? {
+  joins = sentence.joins(grammar, words)
+  if as_typed is some(typed) {
+    return typed.with_forms(chosen, joins, tried => accepts_text(grammar, tried, words))
+  }
+
+  if joins.is_empty() { return words.join(" ") }
+  layout.of_words(words).with_forms([], joins, tried => accepts_text(grammar, tried, words))
 }

@@ -4,28 +4,49 @@ import unicode
 import ./notation { is_invisible, visible }
 import ./sentence { Form, end_marks }
 
-// A word or a mark, with the spaces and invisible characters that come before it.
-data Piece { before: Text, text: Text, is_new: Bool = false }
+// A word or a mark, with the spaces and invisible characters that come before it. If it's
+// joined to the word before it, those spaces are written only if the text needs them.
+data Piece { before: Text, text: Text, is_new: Bool = false, is_joined: Bool = false }
 
 // There's a piece for each word, and then one for each final mark that was dropped. But if the last
-// word is a mark that serves twice, as in `in.` `.`, it's shared and has no piece of its own.
-pub type Layout { pieces: List<Piece>, after: Text, shares_mark: Bool }
+// word is a mark that serves twice, as in `in.` `.`, it has no piece of its own, and `shared_mark`
+// is its position.
+pub type Layout { pieces: List<Piece>, after: Text, shared_mark: Size? }
 
-// The words have to be one of the text's splits.
-pub fn Layout.new(text: Str, words: [Text]) -> Layout {
+// The words have to be one of the text's splits, and `cuts` has the positions that follow its cuts.
+pub fn Layout.new(text: Str, words: [Text], cuts: [Size]) -> Layout {
   var pieces = List<Piece>(), rest = text
   loop {
     (before, next) = unicode.split_prefix_where(rest, c => c.is_space() or is_invisible(c))
     if next.is_empty() {
+      for position in cuts {
+        pieces[position].before.add(" ")
+        pieces[position].is_joined = true
+      }
+
       shares_mark = words.last() is some(last)
         and not (pieces.get(words.size - 1) is some(piece) and visible(piece.text) == last)
-      return Layout { pieces, after: before, shares_mark }
+      return Layout {
+        pieces,
+        after: before,
+        shared_mark: if shares_mark { some(words.size - 1) } else { none },
+      }
     }
 
     end = end_of_visible(next, words.get(pieces.size)?.size else 1)
     pieces.push(Piece { before, text: next[..end] })
     rest = next[end..]
   }
+}
+
+// Lays out a caller's own split, with a space between its words.
+pub fn of_words(words: [Text]) -> Layout {
+  pieces = List.filled_by(words.size, at => Piece {
+    before: if at == 0 { "" } else { " " },
+    text: words[at],
+  })
+
+  Layout { pieces, after: "", shared_mark: none }
 }
 
 // Returns where the first few visible bytes end.
@@ -40,11 +61,22 @@ fn end_of_visible(text: Str, size: Size) -> Size {
 }
 
 // Returns the text with these forms at their positions, or none if no spaces get it accepted.
-pub fn Layout.with_forms(self, swaps: [(Size, Form)], is_accepted: fn(Str) -> Bool) -> Text? {
+// `joins` has the positions that follow a joining word, once the forms are in.
+pub fn Layout.with_forms(
+  self,
+  swaps: [(Size, Form)],
+  joins: [Size],
+  is_accepted: fn(Str) -> Bool,
+) -> Text? {
   var swapped = copy self
   for (position, form) in swaps {
     swapped.pieces[position].text = form.word
     swapped.pieces[position].is_new = true
+    if edit swapped.pieces.get(position + 1) is some(next) { next.is_joined = false }
+  }
+
+  for position in joins {
+    if position != @shared_mark { swapped.pieces[position].is_joined = true }
   }
 
   (last, form) = swaps.last() else return swapped.spaced(is_accepted)
@@ -66,7 +98,11 @@ fn Layout.final_marks_in(self, position: Size, form: Form) -> Text {
   if not form.dropped.is_empty() { return form.dropped }
 
   mark: Text = visible(@pieces[position].text).last_bytes(1)
-  if end_marks.has(mark) and (@shares_mark or position == @pieces.size - 1) { mark } else { "" }
+  if end_marks.has(mark) and (@shared_mark is not none or position == @pieces.size - 1) {
+    mark
+  } else {
+    ""
+  }
 }
 
 fn Layout.with_marks_after(self, position: Size, marks: Str) -> Layout {
@@ -89,7 +125,8 @@ fn Layout.undoubled_after(take self, position: Size) -> Layout {
 }
 
 // A new word may be listed with a mark that it now touches, as "mar." is, and would take that mark
-// in. So it's set apart from its marks, and then each space that isn't needed is taken out again.
+// in. Joined words may be read as others too, as `d'` `or` are if "d'or" is listed. So they're all
+// set apart, and then each space that isn't needed is taken out again.
 fn Layout.spaced(self, is_accepted: fn(Str) -> Bool) -> Text? {
   plain = @text_with(Set())
   if is_accepted(plain) { return plain }
@@ -101,22 +138,24 @@ fn Layout.spaced(self, is_accepted: fn(Str) -> Bool) -> Text? {
   @text_with(spaces)
 }
 
-// Returns the pieces that touch the one before them, around the new words. Those that are next to a
-// new word come last, since that's the best place to keep a space.
+// Returns the pieces that are joined, and those that touch the one before them around the new or
+// joined words. The best places to keep a space come last: next to a new word, and not at a join.
 fn Layout.joints(self) -> List<Size> {
-  var outer = List<Size>(), inner = List<Size>()
+  var found = Set<Size>()
   for position, piece in @pieces {
-    if not piece.is_new { continue }
+    joins_next = @pieces.get(position + 1)?.is_joined == true
+    if not (piece.is_new or piece.is_joined or joins_next) { continue }
+    if piece.is_joined { found.add(position) }
 
     var first = position, last = position
     while @touches_previous(first) { first -= 1 }
     while @touches_previous(last + 1) { last += 1 }
-    for joint in first + 1..=last {
-      if joint == position or joint == position + 1 { inner.push(joint) } else { outer.push(joint) }
-    }
+    for joint in first + 1..=last { found.add(joint) }
   }
 
-  outer + inner
+  found.keys().sorted_by(joint => {
+    (not @pieces[joint].is_joined, @pieces[joint - 1].is_new or @pieces[joint].is_new)
+  })
 }
 
 fn Layout.touches_previous(self, position: Size) -> Bool {
@@ -147,12 +186,19 @@ fn Layout.take_out(
   @take_out(candidates[half..], edit spaces, is_accepted) or took_early
 }
 
-// Adds a space before each of these pieces.
+// Has a space before each of these pieces, and none before any other that's joined.
 fn Layout.text_with(self, spaces: Set<Size>) -> Text {
   var text = ""
   for position, piece in @pieces {
-    text.add(piece.before)
-    if spaces.has(position) { text.add(" ") }
+    if spaces.has(position) {
+      text.add(piece.before)
+      if @touches_previous(position) { text.add(" ") }
+    } else if piece.is_joined {
+      text.add(unicode.words(piece.before).join(""))
+    } else {
+      text.add(piece.before)
+    }
+
     text.add(piece.text)
   }
 

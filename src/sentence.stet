@@ -26,15 +26,23 @@ pub fn splits(grammar: Grammar, sentence: Str) -> List<List<Text>> {
   [words, words[..words.size - 1] + [bare, mark], words + [mark]]
 }
 
+fn split(grammar: Grammar, sentence: Str) -> List<Text> { split_and_cut(grammar, sentence).0 }
+
+// Returns the position of each word that comes just after a cut. They're the same in every split.
+pub fn cuts(grammar: Grammar, sentence: Str) -> List<Size> {
+  if grammar.joining_keys.is_empty() { [] } else { split_and_cut(grammar, sentence).1 }
+}
+
 // An unknown word is cut after a joining word, as if a space came there. Marks that end the
 // sentence are dropped unless the grammar has them.
-fn split(grammar: Grammar, sentence: Str) -> List<Text> {
-  var words = List<Text>()
+fn split_and_cut(grammar: Grammar, sentence: Str) -> (List<Text>, List<Size>) {
+  var words = List<Text>(), after_cuts = List<Size>()
   seen = visible(sentence)
   for chunk in unicode.words(seen) {
     var rest = chunk, is_first = words.all(word => opening_marks.has(word))
     while find_cut(grammar, rest, is_first) is some(cut) {
       push_word(grammar, rest[..cut], is_first, edit words)
+      after_cuts.push(words.size)
       rest = rest[cut..]
       is_first = false
     }
@@ -43,7 +51,7 @@ fn split(grammar: Grammar, sentence: Str) -> List<Text> {
   }
 
   while words.last() is some(last) and is_dropped_at_end(grammar, last) { _ = words.pop() }
-  words
+  (words, after_cuts)
 }
 
 // Punctuation is split off a word unless the word is listed with it, as "etc." might be.
@@ -60,13 +68,13 @@ fn find_cut(grammar: Grammar, chunk: Str, is_first: Bool) -> Size? {
 
   // No word is listed with more apostrophes than it has bytes. So one with more is unknown however
   // it goes on, and a long chain of joining words needn't be read to its end for each cut.
-  cuts = ends_of_apostrophes(chunk, grammar.longest_word + 1)
-  last = try cuts.last()
-  front = if cuts.size > grammar.longest_word { chunk[..last] } else { chunk }
+  ends = ends_of_apostrophes(chunk, grammar.longest_word + 1)
+  last = try ends.last()
+  front = if ends.size > grammar.longest_word { chunk[..last] } else { chunk }
 
   (start, end) = find_word(grammar, front, is_first)
   if not entries_at(grammar, front[start..end], is_first).is_empty() { return none }
-  cuts.last_where(cut => is_joining(grammar, chunk[start..cut], is_first))
+  ends.last_where(cut => is_joining(grammar, chunk[start..cut], is_first))
 }
 
 // Returns where the first few apostrophes end.
@@ -78,6 +86,20 @@ fn ends_of_apostrophes(chunk: Str, most: Int) -> List<Size> {
   }
 
   ends
+}
+
+// Returns the position of each word that comes just after a joining word.
+pub fn joins(grammar: Grammar, words: [Text]) -> List<Size> {
+  var found = List<Size>()
+  if grammar.joining_keys.is_empty() { return found }
+
+  seen = words.map(word => visible(word))
+  first = seen.find_where(word => not opening_marks.has(word))
+  for at in 1..words.size {
+    if is_joining(grammar, seen[at - 1], is_first: at - 1 == first) { found.push(at) }
+  }
+
+  found
 }
 
 fn is_joining(grammar: Grammar, word: Str, is_first: Bool) -> Bool {
