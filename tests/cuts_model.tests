@@ -4,14 +4,14 @@
 import agreement { Grammar }
 import random { Rng }
 import ./outcomes { described }
-import ./worlds
+import ./worlds { World }
 
 const elisions: List<Text> = ["l'", "d'", "d'l'", "L'", "(l'", "'"]
 const others: List<Text> = ["a", "a.", "l'a", "l'a.", "d'a)", "(a", ".", ".", "(", ")"]
 const scraps: List<Text> = ["l'", "L'", "d’", "D'", "‘", "a", "A", "(", ")", ".", "\"", " "]
 
 // Returns how many of the word's characters are cut off.
-fn model_cut(joining: [Text], word: Str, is_first: Bool) -> Int? {
+pub fn model_cut(joining: [Text], word: Str, is_first: Bool) -> Int? {
   typed = word.replace("’", "'").replace("‘", "'")
   letters = typed.trim_chars(before_letters)
   at = typed.bytes.find_bytes(letters) else panic("it's a part of the word")
@@ -58,10 +58,17 @@ fn random_text(edit rng: Rng, words: [Text]) -> Text {
   text.trim_end() + ["", ".", "!"][rng.below(3)]
 }
 
-type Seen = uncut | accepted | mistake | no_parse | unknown | several_cuts
+// A random grammar without its `+` line, and with it.
+pub data Pair {
+  plain: Grammar,
+  grammar: Grammar,
+  joining: List<Text>,
+  world: World,
+  spelled_as: Map<Text, Text>,
+}
 
-fn compare(seed: u64) -> List<Seen> {
-  var rng = random.new(seed), seen = List<Seen>()
+// Returns none if the rules have a circle.
+pub fn random_pair(edit rng: Rng) -> Pair? {
   world = worlds.random_world(edit rng)
   listed = rng.sample(elisions, 3) + rng.sample(others, 4)
   joining = listed.first_items(rng.between(1, 3)).list()
@@ -72,20 +79,37 @@ fn compare(seed: u64) -> List<Seen> {
     Map.of(world.words(), word => (copy word, spellings.pop() else panic("there are enough")))
   spelled = worlds.with_spellings(world, word => spelled_as.get(word) else word)
   rules = worlds.rules_text(spelled)
-  word_list = worlds.word_list_text(spelled) + "{listed.join(" ")}: Spare\n"
+  forms = spelled_as.values().filter(word => word is not "." | "(" | ")")
+  word_list = worlds.word_list_text(spelled)
+    + "{listed.join(" ")}: Spare\n"
+    + if forms.size < 2 { "" } else { "= {forms.join(" ")}\n" }
   plain = Grammar(rules, word_list) catch e {
     expect e.message.contains("can be made of just itself")
-    return seen
+    return none
   }
 
   grammar = Grammar(rules, "{word_list}+ {joining.join(" ")}")
+  Pair { plain, grammar, joining, world, spelled_as }
+}
+
+// Returns a text, and the same with a space at each cut.
+pub fn Pair.random_texts(self, edit rng: Rng) -> (Text, Text) {
+  words = worlds.random_sentence(edit rng, @world, 5).map(word => copy @spelled_as[word])
+  text = random_text(edit rng, words)
+  var spaced = copy text
+  while cut_once(@plain, @joining, spaced) is some(next) { spaced = next }
+  (text, spaced)
+}
+
+type Seen = uncut | accepted | mistake | no_parse | unknown | several_cuts
+
+fn compare(seed: u64) -> List<Seen> {
+  var rng = random.new(seed), seen = List<Seen>()
+  pair = random_pair(edit rng) else return seen
+  Pair { plain, grammar, .. } = pair
   expect grammar.warnings() == plain.warnings()
   for _ in 0..8 {
-    words = worlds.random_sentence(edit rng, world, 5).map(word => copy spelled_as[word])
-    text = random_text(edit rng, words)
-    var spaced = copy text
-    while cut_once(plain, joining, spaced) is some(next) { spaced = next }
-
+    (text, spaced) = pair.random_texts(edit rng)
     outcome = grammar.parse(text)
     expect grammar.split(text) == plain.split(spaced)
       and grammar.split(spaced) == plain.split(spaced)
