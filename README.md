@@ -66,11 +66,14 @@ Each line has one rule or listing, and `#` begins a comment. A sentence is what 
 | `"12:30": Time` | Quote a word that has a colon or a `#`. `"""` is the quote mark itself. |
 | `<number>: Num[num=pl]` | Any numeral, such as 12 or -2.5. Adding `1: Num[num=sg]` makes an exception. |
 | `= der die das` | These are forms of one word, which a correction may swap. With a colon outside quotes or a comment, the line lists the word `=` instead. |
+| `+ l' d' qu'` | These words [join the next one](#joining-words). With a colon outside quotes or a comment, the line lists the word `+` instead. |
 
 `Grammar(rules, word_list)` fails with a `GrammarError`, which has the line, if the text is
 malformed, if a rule uses a category that has no rule and no word, or if rules can go round in a
 circle for ever without using up a word. It also fails at an `=` line that has fewer than two different
-words, `<number>`, a lone punctuation mark, or a word that's neither listed nor quoted in a rule.
+words, `<number>`, a lone punctuation mark, or a word that's neither listed nor quoted in a rule. And it
+fails at a `+` line that has no word, a word that doesn't end in an apostrophe, or one that's neither
+listed nor quoted.
 
 ### Warnings
 
@@ -134,6 +137,25 @@ A `Reading` has its `words` and a list of `nodes`, with `root()` and `text_of(no
 `category`, `start`, `end`, `features`, its rule's `line` and `variables`, and its `children`, which
 are positions in `nodes`.
 
+### Joining words
+
+```
+le: Det[sound=consonant]
+l': Det[sound=vowel]
+homme: N[sound=vowel]
+dort: V
+= le l'
++ l'
+```
+
+With this list and the rule `S -> Det[sound=?s] N[sound=?s] V`, "L'homme dort." has the words `L'`
+`homme` `dort`, and it's also what "Le homme dort." is corrected to.
+
+A word that would be unknown is cut after the longest joining word that begins it. The rest is read as
+if a space came before it, so it may be cut again, or be unknown itself, as `hmome` is in "L'hmome".
+Each piece has its own position. A known word, such as a listed `aujourd'hui` or `d'accord`, is never
+cut, and nor is your own split. A word that's on no `+` line, such as `dogs'`, joins nothing.
+
 ## Corrections
 
 `grammar.correct(text, most)` returns up to `most` corrections of an agreement mistake. Each swaps some
@@ -167,9 +189,12 @@ just the second. `grammar.correct_words(words, most, keep)` takes your own split
   your first word's capital unless it then wouldn't be found, as with `mW`.
 - The text keeps your spaces and punctuation. A final `.`, `!` or `?` stays, so "3 in." becomes "3 kg.",
   and "3 kg." becomes "3 in.". For your own split, the text is the words joined by spaces.
+- But there's no space between a joining word and the word after it, even if you typed one. If a joining
+  word is swapped for one that doesn't join, a space comes back, so "L'hommes" becomes "Les hommes".
 - The text is always accepted, and gives way where it has to. It gains a space, as in "el mar . fin"
   where `mar.` is listed too. It doubles a mark if the grammar needs both. It loses a swapped word's own
-  final mark if the grammar has that mark but doesn't allow it there.
+  final mark if the grammar has that mark but doesn't allow it there. It keeps the space in "d' or" if
+  `d'or` is listed too, and doesn't fit there.
 
 The limits:
 - A correction never adds, drops or moves a word, so a sentence that's stuck or has an unknown word gets
@@ -193,8 +218,8 @@ Corrections are looked for only when you ask. That takes a parse with every form
 as slow as one of words that have all of those entries, and then a parse to check each correction. Of a
 billion corrections of 119 words, the first three took 1 ms, and the first 100,000 took 14 s. Ten with
 50,000 changes each took 6 s. Under `S -> S "and" S`, time can grow with the fourth power of the length:
-ten took 20 ms for 30 wrong clauses, and 1 s for 100. Each added space costs a few more parses, so a text
-that needed 1,000 took 4 s.
+ten took 20 ms for 30 wrong clauses, and 1 s for 100. Each space that's added or kept to get a text accepted
+costs a few more parses, so a text that needed 1,000 took 4 s.
 
 Nothing is limited, so give sentences or grammars from strangers a CPU limit with `tasks.isolated`.
 
@@ -253,6 +278,9 @@ empty rules, entries with variables and repeated rules, and sentences of up to f
 - A correction's text has its words, each space that was added is needed, and your final mark is lost
   only if the text isn't accepted with it.
 - Adding `=` lines changes no split, outcome or warning.
+- With `+` lines, a text is split and parsed as it would be without them, but with a space at each cut.
+  So they change nothing for a text that has no unknown words. They change no warning either.
+- Its corrections are the same too, apart from their spaces, and each space after a joining word is needed.
 
 A first word's capital is tested for every capital letter, and final marks and invisible characters on
 random word lists. Errors in the notation, the rest of splitting, numerals, accents and unknown words

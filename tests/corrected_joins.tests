@@ -40,6 +40,20 @@ test "a cut gets a space if its joining word is swapped for one that doesn't joi
   expect corrected(grammar, "L'hommes dorment.") == ["Les hommes dorment."]
 }
 
+test "the example in README.md is split and corrected as it shows" {
+  word_list = """
+    le: Det[sound=consonant]
+    l': Det[sound=vowel]
+    homme: N[sound=vowel]
+    dort: V
+    = le l'
+    + l'
+    """
+  grammar = Grammar("S -> Det[sound=?s] N[sound=?s] V", word_list)
+  expect grammar.split("L'homme dort.") == ["L'", "homme", "dort"]
+  expect corrected(grammar, "Le homme dort.") == ["L'homme dort."]
+}
+
 test "the invisible characters between joined words stay" {
   expect corrected(french(), "Le\u{200e} \u{2060}homme dort") == ["L'\u{200e}\u{2060}homme dort"]
 }
