@@ -55,7 +55,7 @@ fn split_and_cut(grammar: Grammar, sentence: Str) -> (List<Text>, List<Size>) {
 }
 
 // Punctuation is split off a word unless the word is listed with it, as "etc." might be.
-fn push_word(grammar: Grammar, chunk: Str, is_first: Bool, edit words: List<Text>) {
+inline fn push_word(grammar: Grammar, chunk: Str, is_first: Bool, edit words: List<Text>) {
   (start, end) = find_word(grammar, chunk, is_first)
   for mark in chunk[..start].chars { words.push("{mark}") }
   words.push(chunk[start..end])
@@ -63,7 +63,7 @@ fn push_word(grammar: Grammar, chunk: Str, is_first: Bool, edit words: List<Text
 }
 
 // If the chunk's word is unknown, returns the end of the longest joining word that begins it.
-fn find_cut(grammar: Grammar, chunk: Str, is_first: Bool) -> Size? {
+inline fn find_cut(grammar: Grammar, chunk: Str, is_first: Bool) -> Size? {
   if grammar.joining_keys.is_empty() { return none }
 
   // No word is listed with more apostrophes than it has bytes. So one with more is unknown however
