@@ -227,29 +227,28 @@ Nothing is limited, so give sentences or grammars from strangers a CPU limit wit
 
 The proofs are about calls that return. Nothing proves that a call ends, or that it doesn't panic.
 
+The proofs and the checks below start from your grammar and words as the package has read them. Reading
+the grammar, splitting a text and finding each word's entries are only tested. So is reading a feature
+that you leave out as one with no value.
+
 **Proved:**
-- A rule of any length applies to its parts just if each of its variables can have one value that
-  suits all of them. The phrase then offers just the features that such values give its head, and a
-  feature with no value agrees with anything ([proved.stet](proved.stet)). That's about rules in the
-  parser's own form. Turning your text into that form, and finding each word's entries, are only
-  tested. That includes giving no value to a feature that you leave out.
-- Every way of making a phrase that the parser records is made of those same steps, from parts of the
-  right categories that cover its words in order. That includes the ways behind readings that are
-  only counted. That it misses no way, and records none twice, is only tested.
-- The sums and products that count readings are exact or else none, and each step of turning a
-  reading's number into choices gives different numbers different choices. The walks over the chart
-  that use them are only tested.
-- In the search for the fewest broken agreements, taking in a part, forgetting a variable and passing
-  one up each charge any choice of values for just what it breaks. The test for dropping a partial
-  result passes only if no choice of values would make it the cheaper one. Settling a variable that's
-  passed up as two features, adding up the steps and choosing the final values are only tested, so
-  "fewest" as a whole is too.
-- `parse(text)` gives just what `parse_words(split(text))` gives, and accepts the sentence if any of
-  its splits is accepted. The step that chooses among splits picks the first of those that score best.
-  Finding the splits, and scoring the outcomes that aren't accepted, are only tested.
-- Only an agreement mistake gets corrections, and no more than you asked for. A correction's `words` are
-  as many as yours, and are as you typed them at the positions that you keep. That you get any
-  correction at all is only tested.
+- A rule applies just if each of its variables can have one value that suits all of its parts. The
+  phrase then has just the features that those values give the rule's left side. A feature with no value
+  agrees with anything ([proved.stet](proved.stet)).
+- Every phrase that the parser finds is made by applying a rule to parts of the right categories, which
+  cover its words in order. That it finds every reading, and each just once, is only tested.
+- The arithmetic that counts and numbers readings is exact, and gives none for a count that's too large
+  for an Int. That the count as a whole is right, and that `get` gives each reading once, is only tested.
+- In the search for the fewest broken agreements, the cost of adding a part to a rule is right, and
+  the test for dropping a candidate never passes one that could turn out cheaper. That a mistake really has
+  the fewest clashes, and names the right words, is only tested.
+- `parse(text)` gives just what `parse_words(split(text))` gives. It accepts a text if any of the splits
+  that it tries is accepted, and a tie goes to the earlier split. How it ranks the other outcomes is only
+  tested.
+- Only a sentence that's reported as an agreement mistake gets corrections, and no more than you asked
+  for. A correction's `words` are as many as yours, and are as you typed them at the positions that you
+  keep. The rest is only tested: that you get any correction at all, that it makes the fewest swaps that
+  the `=` lines allow, and that its `text` and `changes` match its words.
 
 **Checked as it runs,** with a panic if it fails:
 - Whenever a sentence is accepted, its first reading is checked, even if you look only at the outcome
@@ -280,7 +279,8 @@ empty rules, entries with variables and repeated rules, and sentences of up to f
 - Adding `=` lines changes no split, outcome or warning.
 - With `+` lines, a text is split and parsed as it would be without them, but with a space at each cut.
   So they change nothing for a text that has no unknown words. They change no warning either.
-- Its corrections are the same too, apart from their spaces, and each space after a joining word is needed.
+- A text that's cut gets the same corrections as it would with those spaces, apart from their spacing. A
+  correction has a space after a joining word only where it needs one.
 
 A first word's capital is tested for every capital letter, and final marks and invisible characters on
 random word lists. Errors in the notation, the rest of splitting, numerals, accents and unknown words
