@@ -13,3 +13,8 @@ pub fn currency_entries(count: Size) -> Text {
 }
 
 pub fn currency_line(count: Size) -> Text { "= {currencies(count).join(" ")}\n" }
+
+// Gives each currency its value by a rule, in place of an entry.
+pub fn currency_rules(count: Size) -> Text {
+  currencies(count).map(name => "Cur[is={name}] -> \"{name}\"\n").join("")
+}

@@ -1,0 +1,59 @@
+// Checks that short mistakes of many kinds get the right answer within two seconds and 1 GB, and
+// prints how long each took. test/speed.sh builds it optimized, as tests aren't.
+
+import agreement { Grammar }
+import random
+import tasks
+import ./samples
+import ./sums
+
+// Returns whether the call gave this answer within the limits.
+fn is_quick<T: Copy + Owned + Equal>(title: Str, expected: T, call: concurrent fn() -> T) -> Bool {
+  start = Clock.monotonic()
+  limits = tasks.Limits { cpu: :total(2s), memory: 1 << 30 }
+  answer = tasks.isolated(limits: limits, f: call) catch tasks.StopReport(report) {
+    Console.print("STOPPED {title}: {report}")
+    return false
+  }
+
+  verdict = if answer == expected { "{(Clock.monotonic() - start).ms()} ms" } else { "WRONG" }
+  Console.print("{verdict} {title}")
+  answer == expected
+}
+
+fn corrects(grammar: Grammar, text: Str, keep: [Int], expected: List<Text>) -> Bool {
+  is_quick("correct: {text}", expected, () => {
+    grammar.correct(text, 10, keep).map(correction => copy correction.text)
+  })
+}
+
+fn corrected_sums() -> List<Bool> {
+  List.filled_by(24, seed => {
+    var rng = random.new(u64(seed))
+    sum = sums.random_sum(edit rng, width: Size(2 + seed % 2))
+    keeps_last = rng.chance(0.3)
+    keep = if keeps_last { sum.last_positions() } else { [] }
+    grammar = sum.grammar(has_currency_rules: rng.chance(0.5))
+    corrects(grammar, sum.text(), keep, sum.corrections(10, keeps_last))
+  })
+}
+
+// Any two of the 170 currencies will do here, so there really are 28,900 corrections.
+fn corrected_in_many_ways() -> Bool {
+  grammar = Grammar(
+    samples.rate_rules.replace("[is=", "[kind=money, is="),
+    samples.currency_entries(170).replace("[is=", "[kind=money, is=")
+      + "gold: Cur[kind=metal]\n"
+      + samples.currency_line(170).replace("=", "= gold"),
+  )
+
+  expected = samples.currencies(10).map(name => "C1 to {name} plus C1 to {name}")
+  corrects(grammar, "gold to gold plus gold to gold", [], expected)
+}
+
+fn main() -> u8 {
+  passed = corrected_sums() + [corrected_in_many_ways()]
+  failures = passed.count(each => not each)
+  Console.print("{failures} of {passed.size} failed")
+  if failures == 0 { 0 } else { 1 }
+}
