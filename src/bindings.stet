@@ -4,6 +4,7 @@ part proofs/bindings
 
 import ./chart { Features, NoContext, Priced }
 import ./grammar { Rule, Symbol, Term }
+import ./patterns { Pattern }
 
 // A term for each of a rule's variables, or for each feature of a phrase. Those that have no value
 // yet, but must get the same one, have the same variable. It's numbered by its first position.
@@ -100,6 +101,10 @@ pub Bindings is Features {
 
     [Priced { cost: 0, features: offered }]
   }
+
+  fn needs(self, part: Symbol) -> Pattern { part.terms.map(term => @resolve(term).known()) }
+
+  fn offers(self) -> Pattern { @terms.map(term => term.known()) }
 }
 
 // Returns the rule's variables once the phrase agrees with the part, or none if it can't.

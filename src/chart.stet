@@ -5,7 +5,8 @@
 
 part proofs/chart
 
-import ./grammar { Grammar, Rule, sentence_category }
+import ./grammar { Grammar, Rule, Symbol, sentence_category }
+import ./patterns { Pattern, Patterns }
 
 // What is known about a rule's variables while its parts are being found, and then about the
 // features of its head.
@@ -21,6 +22,11 @@ pub trait Features: Key + Copy + Owned {
 
   // Returns what the finished phrase may offer to the rule above it.
   finish(self, rule: Rule, context: Self.Context) -> List<Priced<Self>>
+
+  // The values that a rule insists on for one of its parts, and those that a phrase has. Where they
+  // differ, `advance` has to return none, and needn't be called.
+  needs(self, _part: Symbol) -> Pattern { [] }
+  offers(self) -> Pattern { [] }
 
   // Says whether an item with these features is always as good as one with the others, given that
   // it has cost this much less so far.
@@ -74,6 +80,9 @@ pub fn parse<F: Features>(
 // that start there. Whichever of a pair arrives second is combined with the other.
 data Meeting { waiting: List<Size> = [], phrases: List<Size> = [] }
 
+// It's quicker to try this many items than to look them up.
+const few_partners = 16
+
 type Parser<F: Features> {
   grammar: read Grammar,
   words: [List<Size>],
@@ -85,6 +94,10 @@ type Parser<F: Features> {
   agenda: Heap<(Int, Size)> = Heap(),                   // Each has a cost and an item.
   meetings: Map<(Size, Size), Meeting> = Map(),         // By the place and the category.
   rivals: Map<(Kind, Size, Size), List<Size>> = Map(),  // The items kept, by kind, start and end.
+
+  // The patterns of the items on one side of a meeting, if it has many. The key is the meeting's,
+  // and whether they're its phrases.
+  indexes: Map<(Size, Size, Bool), Patterns> = Map(),
 
   // A long sentence takes the same few steps very often. The key is the rule, the position in it
   // and the two states, and the value is a cost and a state.
@@ -112,9 +125,8 @@ fn Parser.run(edit self) {
           if @wanted is :cheapest { return }
         }
 
-        edit meeting = @meetings[(item.start, category)]
-        meeting.phrases.push(id)
-        for partial in copy meeting.waiting { @combine(partial, id) }
+        @meetings[(item.start, category)].phrases.push(id)
+        for partial in @partners(id, item.start, category) { @combine(partial, id) }
       }
     }
   }
@@ -175,15 +187,49 @@ fn Parser.continue_rule(edit self, id: Size, rule_id: Size, position: Size) {
   item = @chart.items[id].item
   if rule.body.get(position) is some(part) {
     @predict(item.end, part.category)
-    edit meeting = @meetings[(item.end, part.category)]
-    meeting.waiting.push(id)
-    for phrase in copy meeting.phrases { @combine(id, phrase) }
+    @meetings[(item.end, part.category)].waiting.push(id)
+    for phrase in @partners(id, item.end, part.category) { @combine(id, phrase) }
     return
   }
 
   for head in @chart.states.key_at(item.state).finish(rule, @context) {
     phrase = Item { ..item, kind: :phrase(rule.head.category), state: @state_id(head.features) }
     @add(phrase, @chart.items[id].cost + head.cost, :finished(id))
+  }
+}
+
+// Returns the items on the other side of a meeting that this one might agree with, in order.
+fn Parser.partners(edit self, id: Size, place: Size, category: Size) -> List<Size> {
+  proved require @is_sound()
+  claim @is_sound() and identical(@chart, old @chart)
+  claim every other in result {
+    if @chart.items[id].item.kind is :partial(_, _) {
+      @chart.is_phrase_at(other, place, category)
+    } else {
+      @chart.waits_for(@grammar, other, place, category)
+    }
+  }
+
+  is_waiting = @chart.items[id].item.kind is :partial(_, _)
+  meeting = @meetings[(place, category)]
+  others = if is_waiting { meeting.phrases[..] } else { meeting.waiting[..] }
+  if others.size <= few_partners { return others }
+
+  pattern = @chart.pattern_of(@grammar, id)
+  if pattern.all(value => value is none) { return others }
+
+  edit index = @indexes.get_or_insert_by((place, category, is_waiting), () => Patterns())
+  for other in others[index.size..] { index.push(@chart.pattern_of(@grammar, other)) }
+  index.agreeing_with(pattern).map(at => others[at])
+}
+
+// Returns what a partial item needs of its next part, or what a phrase offers.
+fn Chart.pattern_of(self, grammar: Grammar, id: Size) -> Pattern {
+  item = @items[id].item
+  features = @states.key_at(item.state)
+  match item.kind {
+    :partial(rule, position) => features.needs(grammar.rules[rule].body[position])
+    :phrase(_) => features.offers()
   }
 }
 

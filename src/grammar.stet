@@ -9,6 +9,10 @@ import ./slips { Warning }
 // A value is a position in the grammar's values, and a variable is one in its rule's variables.
 pub type Term = value(Size) | variable(Size)
 
+pub fn Term.known(self) -> Size? {
+  if self is :value(value) { value } else { none }
+}
+
 // A symbol has a term for every feature of its category. A feature that was left out has a
 // variable that's used nowhere else, which is why it agrees with anything.
 pub data Symbol { category: Size, terms: List<Term> }
