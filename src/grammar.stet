@@ -61,7 +61,8 @@ pub type Grammar {
   pub readonly categories: List<Category> = [],
   pub readonly rules: List<Rule> = [],
   pub readonly values: Set<Text> = Set(),
-  pub readonly longest_word: Size = 0,  // In bytes.
+  pub readonly asked_for: Set<Size> = Set(),  // The values that rules write on their parts.
+  pub readonly longest_word: Size = 0,        // In bytes.
   pub readonly warnings: List<Warning> = [],
   pub readonly forms: Forms = Forms(),
   pub readonly joining_keys: Set<Text> = Set(),  // Of the words on `+` lines.
@@ -216,6 +217,10 @@ fn Grammar.add_rule(
 
   edit category = @categories[head.category]
   if origin is :entry { category.has_words = true } else { category.rules.push(id) }
+  for part in body {
+    @asked_for.extend(part.terms.filter_map(term => term.known()))
+  }
+
   @rules.push(Rule { origin, head, body, variables })
   id
 }

@@ -2,8 +2,7 @@
 // a cost of 1 for each that wasn't typed. Each item then keeps just its first few choices of swaps,
 // since the sentence's first few are made of those.
 
-import ./bindings { Bindings }
-import ./chart { NoContext }
+import ./blurred
 import ./forest
 import ./grammar { Grammar }
 import ./sentence { Form }
@@ -26,7 +25,7 @@ pub fn fewest(
   offers = new_entries(typed, forms)
   var entries = copy typed
   for (position, entry), _ in offers { entries[position].push(entry) }
-  parsed = chart.parse<Bindings>(grammar, entries, :all, NoContext {}, Set.of(offers.keys()))
+  parsed = blurred.parse(grammar, entries, Set.of(offers.keys()))
 
   var choices = Choices { most }, by_item = List.filled(parsed.items.size, List<Size>())
   for id in forest.parts_first(parsed.items, parsed.sentences) {

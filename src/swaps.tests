@@ -45,3 +45,17 @@ test "swaps that suit many readings are found once, however few are asked for" {
   most = each(0..10)
   expect swapped(rules, numbers, "a b a b a b b b", most) == all.first_items(most)
 }
+
+test "values that I didn't type are still told apart" {
+  words = "a: W[n=1]\nb: W[n=2]\nc: W[n=3]\nd: W[n=4]\ne: W[n=5]\nf: W[n=6]\n= a c e\n= b d"
+  rule = "S -> W[n=?n] W[n=?n]"
+  expect swapped(rule, words, "a b").is_empty()
+  expect swapped(rule, "{words} e", "a b") == ["e e"]
+  expect swapped("{rule} | W[n=3] W[n=4]", words, "a b") == ["c d"]
+}
+
+test "a choice that only seems cheap, until its values are told apart, hides no dearer one" {
+  words = "a: W[n=1]\nb: W[n=2]\nc: W[n=3]\nx: V[n=7]\ny: V[n=3]\n= a b c\n= x y"
+  rules = "S -> W[n=?n] P[n=?n] | W[n=?n] V[n=?n] W[n=?n]\nP[n=4] -> V W"
+  expect swapped(rules, words, "a x a") == ["c y c"]
+}
