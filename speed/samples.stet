@@ -18,3 +18,62 @@ pub fn currency_line(count: Size) -> Text { "= {currencies(count).join(" ")}\n" 
 pub fn currency_rules(count: Size) -> Text {
   currencies(count).map(name => "Cur[is={name}] -> \"{name}\"\n").join("")
 }
+
+// Here the entry of `plus` says that its two sides are alike.
+pub const tied_rate_rules = """
+  Sum[from=?a, to=?b] -> Rate[from=?a, to=?b]
+    | Sum[from=?a, to=?b] Op[f1=?a, t1=?b, f2=?c, t2=?d] Rate[from=?c, to=?d]
+  Rate[from=?a, to=?b] -> Cur[is=?a] "to" Cur[is=?b]
+  """
+
+pub const tied_rate_plus = "plus: Op[f1=?a, t1=?b, f2=?a, t2=?b]"
+
+const dimensions: List<Text> = ["l", "m", "t", "i", "k", "n", "j"]
+
+// Each has a power of each dimension.
+pub const units: List<(Text, List<Int>)> = [
+  ("m", [1, 0, 0, 0, 0, 0, 0]),
+  ("kg", [0, 1, 0, 0, 0, 0, 0]),
+  ("s", [0, 0, 1, 0, 0, 0, 0]),
+  ("A", [0, 0, 0, 1, 0, 0, 0]),
+  ("K", [0, 0, 0, 0, 1, 0, 0]),
+  ("mol", [0, 0, 0, 0, 0, 1, 0]),
+  ("cd", [0, 0, 0, 0, 0, 0, 1]),
+  ("N", [1, 1, -2, 0, 0, 0, 0]),
+  ("J", [2, 1, -2, 0, 0, 0, 0]),
+  ("W", [2, 1, -3, 0, 0, 0, 0]),
+  ("V", [2, 1, -3, -1, 0, 0, 0]),
+  ("F", [-2, -1, 4, 2, 0, 0, 0]),
+  ("ohm", [2, 1, -3, -2, 0, 0, 0]),
+  ("S", [-2, -1, 3, 2, 0, 0, 0]),
+  ("lx", [-2, 0, 0, 0, 0, 0, 1]),
+  ("L", [3, 0, 0, 0, 0, 0, 0]),
+  ("J/K", [2, 1, -2, 0, -1, 0, 0]),
+  ("J/mol", [2, 1, -2, 0, 0, -1, 0]),
+]
+
+fn unit_symbol(powers: [Int]) -> Text {
+  "U[{List.filled_by(powers.size, at => "{dimensions[at]}={powers[at]}").join(", ")}]"
+}
+
+pub fn unit_entries() -> Text {
+  units.map(((name, powers)) => "{name}: {unit_symbol(powers)}\n").join("")
+}
+
+pub fn unit_rules() -> Text {
+  units.map(((name, powers)) => "{unit_symbol(powers)} -> \"{name}\"\n").join("")
+}
+
+// Writes each feature with a `*` once for each dimension, so `*1=?*` is `l1=?l, m1=?m` and so on.
+pub fn for_each_dimension(text: Str) -> Text {
+  var written = "", rest = text
+  while rest.cut('*') is (before, some(after)) {
+    end = after.find_in(feature_ends) else panic("a symbol has a closing bracket")
+    written.add(before + dimensions.map(name => name + after[..end].replace("*", name)).join(", "))
+    rest = after[end..]
+  }
+
+  written + rest
+}
+
+const feature_ends = ascii_set(",]")

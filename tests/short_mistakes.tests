@@ -22,3 +22,32 @@ test "so are the rates before a wrong currency that I keep" {
   expect corrected_rates("C1 to C2 plus C1 to C2 plus C1 to C3", keep: [10])
     == ["C1 to C3 plus C1 to C3 plus C1 to C3"]
 }
+
+fn clashes(rules: Str, word_list: Str, text: Str) -> Size {
+  :mistake(mistake) = Grammar(rules, word_list).parse(text) else panic("it should be a mistake")
+  mistake.clashes.size
+}
+
+fn sum_rules() -> Text {
+  samples.for_each_dimension("E[*=?*] -> Num U[*=?*] | E[*=?*] Op[*1=?*, *2=?*2] Num U[*=?*2]\n")
+}
+
+fn sum_words() -> Text {
+  samples.for_each_dimension("<number>: Num\nplus: Op[*1=?*, *2=?*]\n")
+}
+
+test "a sum of seven different units is a mistake, where an entry says that its sides are alike" {
+  text = "2 F plus 2 ohm plus 2 S plus 2 lx plus 2 L plus 2 J/K plus 2 J/mol"
+  expect clashes(sum_rules(), sum_words() + samples.unit_entries(), text) == 15
+}
+
+test "so is a sum with one wrong unit, where rules give the units their values" {
+  text = "2 m plus ".repeat(each(1, 5)) + "2 kg"
+  expect clashes(sum_rules() + samples.unit_rules(), sum_words(), text) == 2
+}
+
+test "so is a sum with one wrong currency, where rules give 170 currencies their values" {
+  rules = "{samples.tied_rate_rules}\n{samples.currency_rules(170)}"
+  text = "C1 to C2 plus ".repeat(each(1, 12)) + "C1 to C3"
+  expect clashes(rules, samples.tied_rate_plus, text) == 1
+}
