@@ -6,6 +6,7 @@ import random
 import tasks
 import ./samples
 import ./sums
+import ./ties { Way }
 
 // Returns whether the call gave this answer within the limits.
 fn is_quick<T: Copy + Owned + Equal>(title: Str, expected: T, call: concurrent fn() -> T) -> Bool {
@@ -25,6 +26,19 @@ fn corrects(grammar: Grammar, text: Str, keep: [Int], expected: List<Text>) -> B
   is_quick("correct: {text}", expected, () => {
     grammar.correct(text, 10, keep).map(correction => copy correction.text)
   })
+}
+
+// An accepted sentence has no clashes.
+fn clash_count(grammar: Grammar, text: Str) -> Int {
+  match grammar.parse(text) {
+    :accepted(_) => 0
+    :mistake(mistake) => mistake.clashes.size
+    :no_parse(_) | :unknown_words(_) => panic("each sample parses")
+  }
+}
+
+fn finds_clashes(grammar: Grammar, text: Str, expected: Int) -> Bool {
+  is_quick("parse: {text}", expected, () => clash_count(grammar, text))
 }
 
 fn corrected_sums() -> List<Bool> {
@@ -51,8 +65,28 @@ fn corrected_in_many_ways() -> Bool {
   corrects(grammar, "gold to gold plus gold to gold", [], expected)
 }
 
+fn tied_units() -> List<Bool> {
+  ways = Way.all.filter(way => way is not :plainly)
+  List.filled_by(4 * ways.size, seed => {
+    var rng = random.new(u64(seed))
+    text = ties.random_sum(edit rng, most_terms: 30)
+    grammar = ways[seed / 4].grammar(has_unit_rules: seed % 2 == 0)
+    finds_clashes(grammar, text, clash_count(Way.plainly.grammar(false), text))
+  })
+}
+
+fn tied_currencies() -> List<Bool> {
+  List.filled_by(8, seed => {
+    var rng = random.new(u64(seed))
+    sum = sums.random_sum(edit rng, width: 2)
+    rules = "{samples.tied_rate_rules}\n{samples.currency_rules(sum.currency_count)}"
+    expected = clash_count(sum.grammar(has_currency_rules: false), sum.text())
+    finds_clashes(Grammar(rules, samples.tied_rate_plus), sum.text(), expected)
+  })
+}
+
 fn main() -> u8 {
-  passed = corrected_sums() + [corrected_in_many_ways()]
+  passed = corrected_sums() + [corrected_in_many_ways()] + tied_units() + tied_currencies()
   failures = passed.count(each => not each)
   Console.print("{failures} of {passed.size} failed")
   if failures == 0 { 0 } else { 1 }
