@@ -16,7 +16,7 @@ pub fn for_sentence(grammar: Grammar, words: [List<Size>]) -> Candidates {
 
   // Features that share a variable in some rule are one family, and a value can reach any of them.
   var families = UnionFind.new(), given = List<(Size, Size)>()
-  for id in grammar.categories.flat_map(category => category.rules) + words.flat_map(ids => ids) {
+  for id in usable_rules(grammar, words) {
     add_rule(grammar.rules[id], first_id, edit families, edit given)
   }
 
@@ -30,6 +30,30 @@ pub fn for_sentence(grammar: Grammar, words: [List<Size>]) -> Candidates {
       family_of[first_id[id]..first_id[id] + size].map(family => by_family[family].keys())
     }),
   }
+}
+
+// Returns the words' entries, and the rules whose parts can all be made from those. So a rule for a
+// currency that the sentence doesn't name gives it no value to try.
+fn usable_rules(grammar: Grammar, words: [List<Size>]) -> Set<Size> {
+  var usable = Set.of(words.flat_map(ids => ids))
+  var needed_by = List.filled(grammar.categories.size, List<Size>())
+  for id in grammar.categories.flat_map(category => category.rules) {
+    if grammar.rules[id].body.is_empty() { usable.add(id) }
+    for part in grammar.rules[id].body { needed_by[part.category].push(id) }
+  }
+
+  var parts_made = Map<Size, Int>(), done = 0
+  while done < usable.size {
+    category = grammar.rules[usable.key_at(done)].head.category
+    for id in replace(edit needed_by[category], []) {
+      parts_made.increment(id)
+      if parts_made[id] == grammar.rules[id].body.size { usable.add(id) }
+    }
+
+    done += 1
+  }
+
+  usable
 }
 
 // Joins the features that share a variable, and lists each fixed value with its feature.
