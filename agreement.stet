@@ -19,10 +19,10 @@ import ./src/forest { Forest }
 import ./src/grammar
 import ./src/notation
 import ./src/reading
+import ./src/search
 import ./src/sentence
 import ./src/shape
 import ./src/slips
-import ./src/votes
 
 pub type GrammarError = notation.GrammarError
 pub type Warning = slips.Warning
@@ -155,7 +155,7 @@ pub fn Grammar.parse_words(self, words: [Text]) -> Outcome {
 
   if shape.find_stuck(@compiled.value, entries) is some(stuck) { return :no_parse(stuck) }
 
-  closest = votes.closest(@compiled.value, entries) else panic("it parses with features ignored")
+  closest = search.closest(@compiled.value, entries) else panic("it parses with features ignored")
   if not checked.is_sentence(@compiled.value, entries, closest.tree) {
     panic("a mistake's tree follows the rules")
   }

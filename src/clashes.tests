@@ -22,7 +22,7 @@ const word_list = """
 fn mistake_in(sentence: Str, grammar: Grammar = Grammar(rules, word_list)) -> Mistake {
   words = sentence.words().map(word => Text(word))
   closest =
-    votes.closest(grammar, words.map(word => grammar.entries_of(word))) else panic("no tree")
+    search.closest(grammar, words.map(word => grammar.entries_of(word))) else panic("no tree")
   explain(grammar, words, closest)
 }
 

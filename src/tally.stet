@@ -18,6 +18,23 @@ pub fn single(value: Size) -> Tally {
   Tally { votes: [value] }
 }
 
+// Returns a tally in which each value costs the least that it does in any of these, each of which
+// has a cost of its own.
+pub fn best_of(choices: [(Int, Tally)]) -> Tally {
+  unvoted = choices.map(((cost, tally)) => cost + tally.most_votes()).min() else return empty()
+  var counts = Map<Size, Int>()
+  for (cost, tally) in choices {
+    for value in tally.votes {
+      edit count = counts.get_or_insert(value, 0)
+      count = max(count, unvoted - cost - tally.penalty(value))
+    }
+  }
+
+  Tally { votes: counts.keys().sorted().flat_map(value => List.filled(Size(counts[value]), value)) }
+}
+
+pub fn Tally.is_empty(self) -> Bool { @votes.is_empty() }
+
 // How many more agreements this value breaks than the best one does.
 pub fn Tally.penalty(self, value: Size) -> Int {
   claim result >= 0

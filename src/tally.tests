@@ -31,3 +31,19 @@ test "a tally has no excess over one that's at least as strict" {
   expect empty().excess_over(single(1)) == 0 and single(1).excess_over(single(1)) == 0
   expect single(1).excess_over(each(empty(), single(2))) == 1
 }
+
+type Vote = Size where it <= 3
+
+test "in the best of several tallies, a value costs the least that it does in any" (
+  first: List<Vote>,
+  others: List<(Vote, List<Vote>)>,
+) {
+  choices = ([(Vote(0), first)] + others).map(((cost, votes)) => {
+    (Int(cost), poll(votes.map(vote => Size(vote))).0)
+  })
+
+  for value in 0..5 {
+    expect best_of(choices).penalty(value)
+      == choices.map(((cost, tally)) => cost + tally.penalty(value)).min()
+  }
+}

@@ -10,12 +10,13 @@ pub data Phrase { category: Text, values: List<Text?> }
 type Costs = List<Map<(Phrase, Int), Int>>
 
 // Returns none if the words aren't a sentence even with the features ignored.
-pub fn fewest_broken(world: World, words: [Text]) -> Int? {
+pub fn fewest_broken(world: World, words: [Text], features: [Text] = worlds.features) -> Int? {
   var costs = Costs.filled(words.size + 1, Map())
-  rules = world.rules.flat_map(rule => instances(rule))
+  rules = world.rules.flat_map(rule => instances(rule, features))
   for start in reverse 0..=words.size {
     if words.get(start) is some(word) {
-      for entry in world.entries_of(word).flat_map(entry => instances(worlds.as_rule(entry))) {
+      for entry in world.entries_of(word)
+          .flat_map(entry => instances(worlds.as_rule(entry), features)) {
         costs[start][(entry.head, start + 1)] = 0
       }
     }
@@ -33,24 +34,26 @@ pub fn fewest_broken(world: World, words: [Text]) -> Int? {
 // A rule with a value in place of each variable.
 pub data Instance { head: Phrase, body: List<Phrase> }
 
-pub fn instances(rule: Rule) -> List<Instance> {
-  var found = Set<Instance>()
-  for x in worlds.values {
-    for y in worlds.values {
-      found.add(Instance {
-        head: filled(rule.head, x, y),
-        body: rule.body.map(part => filled(part, x, y)),
-      })
-    }
+pub fn instances(rule: Rule, features: [Text] = worlds.features) -> List<Instance> {
+  terms = ([rule.head] + rule.body).flat_map(symbol => symbol.features.values())
+  var choices: List<Map<Text, Text>> = [Map()]
+  for variable in Set.of(terms.filter(term => term.starts_with("?"))) {
+    choices = choices.flat_map(so_far => worlds.values.map(value => {
+      var next = copy so_far
+      next[variable] = value
+      next
+    }))
   }
 
-  found.keys()
+  choices.map(chosen => Instance {
+    head: filled(rule.head, features, chosen),
+    body: rule.body.map(part => filled(part, features, chosen)),
+  })
 }
 
-fn filled(symbol: Symbol, x: Str, y: Str) -> Phrase {
-  values = worlds.features.map(
-    name => symbol.features.get(name).map(term => term.replace("?x", x).replace("?y", y))
-  )
+fn filled(symbol: Symbol, features: [Text], chosen: Map<Text, Text>) -> Phrase {
+  values =
+    features.map(name => symbol.features.get(name).map(term => copy chosen.get(term) else term))
   Phrase { category: symbol.category, values }
 }
 

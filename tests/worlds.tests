@@ -13,6 +13,11 @@ pub data World { rules: List<Rule>, entries: Map<Text, List<Symbol>> }
 pub const features: List<Text> = ["f", "g"]
 pub const values: List<Text> = ["a", "b", "c"]
 pub const variables: List<Text> = ["?x", "?y"]
+
+// With these, a phrase can have two ties, and a rule can join them.
+pub const wide_features: List<Text> = ["f", "g", "h", "k"]
+const wide_variables: List<Text> = ["?x", "?y", "?z"]
+
 const categories: List<Text> = ["S", "A", "B"]
 const listed_words: List<Text> = ["u", "v", "w"]
 const quoted_words: List<Text> = ["u", "q"]
@@ -34,13 +39,17 @@ pub fn as_rule(entry: Symbol) -> Rule { Rule { head: entry, body: [] } }
 fn quoted(word: Str) -> Symbol { Symbol { category: "\"{word}\"", features: Map() } }
 
 // About this share of the features in its rules have variables, and the rest have values.
-pub fn random_world(edit rng: Rng, variable_share: F64 = 0.8) -> World {
+pub fn random_world(edit rng: Rng, variable_share: F64 = 0.8, is_wide: Bool = false) -> World {
   var world = World { rules: [], entries: Map() }
   for index in 0..rng.between(2, 5) {
     category: Text = if index == 0 { "S" } else { pick(edit rng, categories) }
-    head = random_symbol(edit rng, category, variable_share)
+    head = random_symbol(edit rng, category, variable_share, is_wide)
     size = [0, 1, 1, 2, 2, 2, 2, 3, 3][rng.below(9)]
-    rule = Rule { head, body: List.filled_by(size, _ => random_part(edit rng, variable_share)) }
+    rule = Rule {
+      head,
+      body: List.filled_by(size, _ => random_part(edit rng, variable_share, is_wide)),
+    }
+
     if not world.rules.any(other => essence(other) == essence(rule)) { world.rules.push(rule) }
   }
 
@@ -49,7 +58,7 @@ pub fn random_world(edit rng: Rng, variable_share: F64 = 0.8) -> World {
     has_rule = world.rules.any(rule => rule.head.category == category)
     if has_rule and category != "B" and rng.chance(0.2) { continue }
     for _ in 0..rng.between(1, 3) {
-      entry = random_symbol(edit rng, category, if rng.chance(0.25) { 0.85 } else { 0.0 })
+      entry = random_symbol(edit rng, category, if rng.chance(0.25) { 0.85 } else { 0.0 }, is_wide)
       edit listed = world.entries.get_or_insert(pick(edit rng, listed_words), [])
       if not listed.any(other => essence(as_rule(other)) == essence(as_rule(entry))) {
         listed.push(entry)
@@ -60,18 +69,24 @@ pub fn random_world(edit rng: Rng, variable_share: F64 = 0.8) -> World {
   world
 }
 
-fn random_part(edit rng: Rng, variable_share: F64) -> Symbol {
+fn random_part(edit rng: Rng, variable_share: F64, is_wide: Bool) -> Symbol {
   if rng.chance(0.12) { return quoted(pick(edit rng, quoted_words)) }
-  random_symbol(edit rng, pick(edit rng, categories), variable_share)
+  random_symbol(edit rng, pick(edit rng, categories), variable_share, is_wide)
 }
 
 fn pick(edit rng: Rng, names: [Text]) -> Text { names[rng.below(names.size)] }
 
-fn random_symbol(edit rng: Rng, category: Str, variable_share: F64) -> Symbol {
+fn random_symbol(edit rng: Rng, category: Str, variable_share: F64, is_wide: Bool) -> Symbol {
+  (names, its_variables) = if is_wide {
+    (wide_features, wide_variables)
+  } else {
+    (features, variables)
+  }
+
   var terms = Map<Text, Text>()
-  for name in features {
+  for name in names {
     if rng.chance(0.25) { continue }
-    terms[name] = pick(edit rng, if rng.chance(variable_share) { variables } else { values })
+    terms[name] = pick(edit rng, if rng.chance(variable_share) { its_variables } else { values })
   }
 
   Symbol { category, features: terms }
@@ -80,7 +95,8 @@ fn random_symbol(edit rng: Rng, category: Str, variable_share: F64) -> Symbol {
 // Returns a text that's the same for rules that mean the same, since a repeated rule counts once.
 fn essence(rule: Rule) -> Text {
   symbols = [rule.head] + rule.body
-  terms = symbols.flat_map(symbol => features.map(name => copy symbol.features.get(name) else ""))
+  terms =
+    symbols.flat_map(symbol => wide_features.map(name => copy symbol.features.get(name) else ""))
   named = terms.map(term => {
     if not term.starts_with("?") { return copy term }
     if terms.count(other => other == term) == 1 { "" } else { "?{terms.find(term) else 0}" }

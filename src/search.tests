@@ -63,7 +63,7 @@ test "words with many entries don't multiply the items" {
     "w: {entries.join(" | ")}\nx: W[a=9, b=9]\ny: W[a=8, b=8]",
   )
   words = "w w w w w w w w x y x y".words().map(word => grammar.entries_of(word))
-  expect chart.parse<Votes>(
+  expect chart.parse<Ballot>(
     grammar,
     words,
     :cheapest,

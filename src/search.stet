@@ -1,0 +1,53 @@
+// Finds the tree with the fewest broken agreements, and the values for its variables.
+
+import ./ballot { Ballot }
+import ./candidates
+import ./chart
+import ./forest { Forest, Use }
+import ./grammar { Grammar }
+import ./links { Values }
+import ./tally
+
+// A tree, and values for its variables that break this many of its links.
+pub data Closest { tree: List<Use>, values: Values, broken: Int }
+
+// Returns none if the words have no tree at all.
+pub fn closest(grammar: Grammar, words: [List<Size>]) -> Closest? {
+  parsed = chart.parse<Ballot>(grammar, words, :cheapest, candidates.for_sentence(grammar, words))
+  broken = parsed.items[try parsed.sentences.first()].cost
+  tree = Forest(parsed.items, parsed.sentences).tree(0) else panic("a sentence has a tree")
+  offers = tree.map(use => copy parsed.states.key_at(use.state))
+  Closest { tree, values: elect(grammar, tree, offers), broken }
+}
+
+// Gives the variables their values, from the root down. A phrase goes along with its parent
+// wherever that costs it nothing.
+fn elect(grammar: Grammar, tree: [Use], offers: [Ballot]) -> Values {
+  var values = Values()
+  var asked = offers.map(offer => List<Size?>.filled(offer.votes.size(), none))
+  for id, use in tree {
+    rule = grammar.rules[use.rule]
+    var counted = Ballot.begin(rule)
+    for position, child in use.children { _ = counted.count(rule.body[position], offers[child]) }
+
+    for slot, term in rule.head.terms {
+      :variable(variable) = term else continue
+      value = asked[id][slot] else continue
+
+      // A variable's best value depends on the others if it's tied, or is passed up twice.
+      if counted.is_tied(variable)
+          or rule.head.terms.count(other => other == term) > 1
+          or counted.votes.tallies[variable].penalty(value) == 0 {
+        _ = counted.votes.add(variable, tally.single(value))
+      }
+    }
+
+    values.push(counted.winners(rule))
+    for position, child in use.children {
+      asked[child] =
+        rule.body[position].terms.map(term => links.value_at(values, links.End { node: id, term }))
+    }
+  }
+
+  values
+}
