@@ -6,8 +6,9 @@
 // cases each would otherwise make 78,125.
 
 import ./candidates { Candidates }
-import ./chart { Features, Priced }
+import ./chart { Features, Priced, Verdict }
 import ./grammar { Rule, Symbol }
+import ./rivals { Rivals }
 import ./tally
 import ./votes { Votes }
 
@@ -17,6 +18,9 @@ pub data Tie { cases: List<Priced<Votes>> }
 
 // Values cost what they do in the votes and in each of the ties.
 pub data Ballot { votes: Votes, ties: List<Tie> = [] }
+
+// A phrase whose ties have no more than `most_split` cases in all becomes one phrase for each case.
+pub data Context { candidates: Candidates, most_split: Int = 1 }
 
 pub Ballot is Features {
   fn begin(rule: Rule) -> Ballot { Ballot { votes: votes.blank(rule.variables.size) } }
@@ -36,13 +40,13 @@ pub Ballot is Features {
     Priced { cost, features: next }
   }
 
-  fn finish(self, rule: Rule, context: Candidates) -> List<Priced<Ballot>> {
+  fn finish(self, rule: Rule, context: Context) -> List<Priced<Ballot>> {
     var gathered = copy self
     for slot, term in rule.head.terms {
       :variable(variable) = term else continue
       if rule.head.terms[..slot].has(term) { continue }
 
-      values = context.values[rule.head.category][slot]
+      values = context.candidates.values[rule.head.category][slot]
       if rule.head.terms[slot + 1..].has(term) and not values.is_empty() {
         gathered.ties.push(gathered.take_out(variable).settled(variable, values))
       } else if gathered.is_tied(variable) {
@@ -52,18 +56,45 @@ pub Ballot is Features {
 
     var offered = Ballot { votes: gathered.votes.offer(rule.head) }, cost = 0
     for tie in gathered.ties { cost += offered.add(tie.offer(rule.head).pruned()) }
+    if not offered.ties.is_empty() and offered.case_count() <= context.most_split {
+      return offered.split(cost)
+    }
+
     [Priced { cost, features: offered }]
   }
 
-  fn can_replace(self, other: Ballot, saving: Int) -> Bool {
-    var excess = @votes.excess_over(other.votes)
-    for at, tie in @ties {
-      if excess > saving { return false }
-      excess += tie.excess_over(other.ties.get(at) else tie_of(votes.blank(@votes.size())))
-    }
-
-    excess <= saving
+  fn judge(self, cost: Int, edit rivals: Rivals?) -> Verdict {
+    if rivals is none { rivals = Rivals() }
+    edit kept = rivals else panic("it was just made")
+    kept.judge(self, cost)
   }
+}
+
+// Returns a limit on what any values can cost in the other ties beyond what they cost in its own.
+pub fn Ballot.excess_of(self, others: [Tie]) -> Int {
+  var excess = 0
+  for at, tie in others {
+    excess += tie.excess_over(@ties.get(at) else tie_of(votes.blank(@votes.size())))
+  }
+
+  excess
+}
+
+// Returns how many ways there are to pick a case of each tie, or the largest Int if there are more.
+pub fn Ballot.case_count(self) -> Int {
+  var count = 1
+  for tie in @ties { count = count.saturating_mul(tie.cases.size) }
+  count
+}
+
+// Returns a ballot with no ties for each of those ways.
+fn Ballot.split(self, cost: Int) -> List<Priced<Ballot>> {
+  var all = tie_of(@votes)
+  for tie in @ties { all = all.joined(tie) }
+  all.cases.map(case => Priced {
+    cost: cost + case.cost,
+    features: Ballot { votes: case.features },
+  })
 }
 
 // Adds a phrase that's used as this part, and returns how many agreements that's sure to break.
@@ -99,7 +130,8 @@ fn Ballot.take_out(edit self, variable: Size) -> Tie {
 
   var all = tie_of(own)
   for tie in @ties {
-    if tie.has(variable) { all = all.joined(tie) }
+    if not tie.has(variable) { continue }
+    all = if all.cases.size == 1 { all.joined(tie) } else { all.joined(tie).pruned() }
   }
 
   @ties.retain(tie => not tie.has(variable))
@@ -170,7 +202,7 @@ fn Tie.joined(self, other: Tie) -> Tie {
     }
   }
 
-  if @cases.size > 1 { Tie { cases }.pruned() } else { Tie { cases } }
+  Tie { cases }
 }
 
 fn Tie.without(take self, variable: Size) -> Tie {

@@ -28,10 +28,16 @@ pub trait Features: Key + Copy + Owned {
   needs(self, _part: Symbol) -> Pattern { [] }
   offers(self) -> Pattern { [] }
 
-  // Says whether an item with these features is always as good as one with the others, given that
-  // it has cost this much less so far.
-  can_replace(self, _other: Self, _saving: Int) -> Bool { false }
+  // What's known of the items that were kept with one kind, start and end.
+  type Rivals: Owned = NoContext
+
+  // Says what to do with an item that has these features and this cost. It has no rivals if it's
+  // the first.
+  judge(self, _cost: Int, edit _rivals: Self.Rivals?) -> Verdict { :keep }
 }
+
+// An item is dropped if its rivals are always as good.
+pub type Verdict = keep | drop | give_up
 
 pub data NoContext {}
 
@@ -55,10 +61,11 @@ pub data Chart<F: Features> {
   items: List<Found> = [],
   states: Set<F> = Set(),
   sentences: List<Size> = [],
+  gave_up_at: F? = none,
 }
 
 // `all` finds every way to make a sentence at the least cost. `cheapest` stops at the first
-// sentence, keeps one way for each item, and drops an item if another can replace it.
+// sentence, keeps one way for each item, and does as `judge` says.
 pub type Wanted = all | cheapest
 
 // Each word is given as its entries. It costs 1 to use an entry that's in `swapped` with its place.
@@ -91,9 +98,9 @@ type Parser<F: Features> {
   swapped: read Set<(Size, Size)>,
   chart: Chart<F> = Chart<F> {},
   item_ids: Map<Item, Size> = Map(),
-  agenda: Heap<(Int, Size)> = Heap(),                   // Each has a cost and an item.
-  meetings: Map<(Size, Size), Meeting> = Map(),         // By the place and the category.
-  rivals: Map<(Kind, Size, Size), List<Size>> = Map(),  // The items kept, by kind, start and end.
+  agenda: Heap<(Int, Size)> = Heap(),                  // Each has a cost and an item.
+  meetings: Map<(Size, Size), Meeting> = Map(),        // By the place and the category.
+  rivals: Map<(Kind, Size, Size), F.Rivals?> = Map(),  // By kind, start and end.
 
   // The patterns of the items on one side of a meeting, if it has many. The key is the meeting's,
   // and whether they're its phrases.
@@ -114,9 +121,23 @@ fn Parser.run(edit self) {
 
     if @chart.sentences.first() is some(best) and cost > @chart.items[best].cost { return }
     if cost > @chart.items[id].cost { continue }  // A cheaper way was found after this was queued.
-    if @wanted is :cheapest and not @keep_if_useful(id) { continue }
 
     item = @chart.items[id].item
+    if @wanted is :cheapest {
+      features = @chart.states.key_at(item.state)
+      match features.judge(
+        cost,
+        edit @rivals.get_or_insert((item.kind, item.start, item.end), none),
+      ) {
+        :keep => {}
+        :drop => continue
+        :give_up => {
+          @chart.gave_up_at = features
+          return
+        }
+      }
+    }
+
     match item.kind {
       :partial(rule, position) => @continue_rule(id, rule, position)
       :phrase(category) => {
@@ -130,24 +151,6 @@ fn Parser.run(edit self) {
       }
     }
   }
-}
-
-// Returns false if an item that was kept earlier can replace this one.
-fn Parser.keep_if_useful(edit self, id: Size) -> Bool {
-  proved require @is_sound()
-  claim @is_sound() and @chart.grew_from(old @chart)
-
-  found = @chart.items[id]
-  features = @chart.states.key_at(found.item.state)
-  edit rivals = @rivals.get_or_insert((found.item.kind, found.item.start, found.item.end), [])
-  for rival_id in rivals {
-    rival = @chart.items[rival_id]
-    saving = found.cost - rival.cost
-    if @chart.states.key_at(rival.item.state).can_replace(features, saving) { return false }
-  }
-
-  rivals.push(id)
-  true
 }
 
 // Begins each way of making a category at a place, unless that has been done.

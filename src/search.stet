@@ -2,7 +2,7 @@
 
 import ./ballot { Ballot }
 import ./candidates
-import ./chart
+import ./chart { Chart }
 import ./forest { Forest, Use }
 import ./grammar { Grammar }
 import ./links { Values }
@@ -13,11 +13,22 @@ pub data Closest { tree: List<Use>, values: Values, broken: Int }
 
 // Returns none if the words have no tree at all.
 pub fn closest(grammar: Grammar, words: [List<Size>]) -> Closest? {
-  parsed = chart.parse<Ballot>(grammar, words, :cheapest, candidates.for_sentence(grammar, words))
+  parsed = parse(grammar, words)
   broken = parsed.items[try parsed.sentences.first()].cost
   tree = Forest(parsed.items, parsed.sentences).tree(0) else panic("a sentence has a tree")
   offers = tree.map(use => copy parsed.states.key_at(use.state))
   Closest { tree, values: elect(grammar, tree, offers), broken }
+}
+
+// If the search gives up, since it has more ties than they have cases, it starts again with ties of
+// that size split.
+fn parse(grammar: Grammar, words: [List<Size>]) -> Chart<Ballot> {
+  var context = ballot.Context { candidates: candidates.for_sentence(grammar, words) }
+  loop {
+    parsed = chart.parse<Ballot>(grammar, words, :cheapest, context)
+    crowded = parsed.gave_up_at else return parsed
+    context.most_split = max(crowded.case_count(), 2 * context.most_split)
+  }
 }
 
 // Gives the variables their values, from the root down. A phrase goes along with its parent

@@ -1,3 +1,5 @@
+import random
+
 const rules = """
   S -> NP[num=?n] V[num=?n]
   NP[num=?n] -> Det[num=?n, gen=?g] Nom[num=?n, gen=?g]
@@ -63,12 +65,7 @@ test "words with many entries don't multiply the items" {
     "w: {entries.join(" | ")}\nx: W[a=9, b=9]\ny: W[a=8, b=8]",
   )
   words = "w w w w w w w w x y x y".words().map(word => grammar.entries_of(word))
-  expect chart.parse<Ballot>(
-    grammar,
-    words,
-    :cheapest,
-    candidates.for_sentence(grammar, words),
-  ).items.size < 2000
+  expect parse(grammar, words).items.size < 2000
 }
 
 test "a variable that's passed up as two features still has one value" {
@@ -76,4 +73,17 @@ test "a variable that's passed up as two features still has one value" {
   grammar = Grammar(tied, "{word_list}\nalgo: N")
   expect fewest(grammar, "algo comen comen") == 0
   expect fewest(grammar, each("algo come comen", "gato come comen", "gato comen comen")) == 1
+}
+
+test "words with several entries don't multiply the ties, in a grammar that allows every bracketing" {
+  var rng = random.new(1)
+  listings = List.filled_by(12, at => {
+    "w{at}: {rng.sample([1, 2, 3, 4, 5, 6], 3).map(value => "W[n={value}]").join(" | ")}\n"
+  })
+
+  grammar = Grammar(
+    "S[a=?a, b=?b] -> S[a=?a, b=?m] S[a=?m, b=?b]\nS[a=?n, b=?n] -> W[n=?n]",
+    listings.join(""),
+  )
+  expect parse(grammar, List.filled_by(12, at => grammar.entries_of("w{at}"))).states.size < 200
 }
