@@ -77,3 +77,48 @@ pub fn for_each_dimension(text: Str) -> Text {
 }
 
 const feature_ends = ascii_set(",]")
+
+// It has a rule for each number of adjectives, from none to five.
+pub fn german_rules() -> Text {
+  alike = "[c=?c, g=?g, n=?n, d=?d]"
+  noun_phrases = List.filled_by(6, count => {
+    "NP[c=?c, n=?n] -> Det{alike} {"Adj{alike} ".repeat(count)}N[c=?c, g=?g, n=?n]\n"
+  })
+
+  "S -> NP[c=nom, n=?n] V[n=?n] NP[c=acc] | S P[c=?c] NP[c=?c]\n" + noun_phrases.join("")
+}
+
+pub fn german_words() -> Text {
+  var listed = "sieht: V[n=sg]\nsehen: V[n=pl]\nmit: P[c=dat]\nohne: P[c=acc]\n"
+    + declined("Det[d=weak,", "der den dem des die die der der das das dem des die die den der")
+    + declined(
+      "N[",
+      "Hund Hund Hund Hundes Katze Katze Katze Katze Haus Haus Haus Hauses Hunde Hunde Hunden Hunde",
+      plural_genders: "m",
+    )
+  for stem in ["schön", "neu", "klein", "alt", "rot"] {
+    for (declension, endings) in [
+      ("weak", "-e -en -en -en -e -e -en -en -e -e -en -en -en -en -en -en"),
+      ("mixed", "-er -en -en -en -e -e -en -en -es -es -en -en -en -en -en -en"),
+      ("strong", "-er -en -em -en -e -e -er -er -es -es -em -en -e -e -en -er"),
+    ] {
+      listed.add(declined("Adj[d={declension},", endings.replace("-", stem)))
+    }
+  }
+
+  listed
+}
+
+// Lists a form for each of the four cases, in each gender of the singular and then in the plural.
+fn declined(symbol_start: Str, forms: Str, plural_genders: Str = "mfn") -> Text {
+  var listed = ""
+  for at, form in forms.words().list() {
+    case = ["nom", "acc", "dat", "gen"][at % 4]
+    (genders, number) = [("m", "sg"), ("f", "sg"), ("n", "sg"), (plural_genders, "pl")][at / 4]
+    for gender in genders.chars {
+      listed.add("{form}: {symbol_start} c={case}, g={gender}, n={number}]\n")
+    }
+  }
+
+  listed
+}

@@ -51,3 +51,24 @@ test "so is a sum with one wrong currency, where rules give 170 currencies their
   text = "C1 to C2 plus ".repeat(each(1, 12)) + "C1 to C3"
   expect clashes(rules, samples.tied_rate_plus, text) == 1
 }
+
+fn german_clashes(text: Str) -> Size {
+  clashes(samples.german_rules(), samples.german_words(), text)
+}
+
+test "a German mistake is found, where a rule lists its adjectives one by one" {
+  expect german_clashes("Das kleinen alten roten Katze sehen der kleinen alten roten Haus.") == 5
+}
+
+const dogs = "Die schönen neuen kleinen alten roten Hunde"
+
+test "so is one with five adjectives and ten clashes" {
+  rest = "sieht der Katze mit das Hund ohne dem Haus mit die Katze ohne dem Hunde mit das Katze."
+  expect german_clashes("{dogs} {rest}") == 10
+}
+
+test "and that sentence is accepted once it's corrected" {
+  rest = "sehen die Katze mit dem Hund ohne das Haus mit der Katze ohne die Hunde mit der Katze."
+  grammar = Grammar(samples.german_rules(), samples.german_words())
+  expect grammar.parse("{dogs} {rest}") is :accepted(_)
+}
