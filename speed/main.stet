@@ -4,6 +4,7 @@
 import agreement { Grammar }
 import random
 import tasks
+import ./phrases
 import ./samples
 import ./sums
 import ./ties { Way }
@@ -85,8 +86,19 @@ fn tied_currencies() -> List<Bool> {
   })
 }
 
+fn long_rules() -> List<Bool> {
+  List.filled_by(12, seed => {
+    var rng = random.new(u64(seed))
+    value_counts: List<Int> = [[4, 3, 2, 3].list(), [7, 5, 2], [2, 2, 2, 2, 2, 2]][seed % 3]
+    sample = phrases.random_phrases(edit rng, value_counts, count: 3, longest: 8)
+    grammar = sample.grammar(has_word_rules: seed % 2 == 0)
+    finds_clashes(grammar, sample.text(), sample.fewest_clashes())
+  })
+}
+
 fn main() -> u8 {
-  passed = corrected_sums() + [corrected_in_many_ways()] + tied_units() + tied_currencies()
+  passed =
+    corrected_sums() + [corrected_in_many_ways()] + tied_units() + tied_currencies() + long_rules()
   failures = passed.count(each => not each)
   Console.print("{failures} of {passed.size} failed")
   if failures == 0 { 0 } else { 1 }
