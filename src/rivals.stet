@@ -2,17 +2,24 @@
 
 import ./ballot { Ballot, Tie }
 import ./chart { Priced, Verdict }
+import ./least_costs { LeastCosts }
 import ./votes { Votes }
 
 pub type Rivals { groups: List<Group> = [] }
 
-// Those that have the same ties.
-type Group { ties: List<Tie>, kept: List<Priced<Votes>> = [] }
+// Those that have the same ties. A long rule's words can vote in thousands of ways, of which no one
+// can replace another, though a few together cover every choice of values. So a large group also
+// knows the least that each choice costs.
+type Group { ties: List<Tie>, kept: List<Priced<Votes>> = [], least: LeastCosts? = none }
 
 pub fn Rivals.new() -> Rivals { Rivals {} }
 
 // A step with ties takes about this many times as long as one without.
 const tie_slowness = 16
+
+// Fewer than this are just checked one by one, and checking one takes as long as this many cells.
+const few_rivals = 8
+const cells_per_rival = 64
 
 // Drops the item if those that were kept earlier can replace it, and otherwise keeps it.
 pub fn Rivals.judge(edit self, item: Ballot, cost: Int) -> Verdict {
@@ -22,7 +29,7 @@ pub fn Rivals.judge(edit self, item: Ballot, cost: Int) -> Verdict {
 
   at = @groups.find_where(group => group.ties == item.ties) else @groups.size
   if at == @groups.size { @groups.push(Group { ties: item.ties }) }
-  @groups[at].kept.push(Priced { cost, features: item.votes })
+  @groups[at].keep(item.votes, cost)
 
   // Ambiguous words can give ties in far more ways than those have cases.
   if not item.ties.is_empty() and item.case_count() <= tie_slowness * (@groups.size - 1) {
@@ -33,5 +40,29 @@ pub fn Rivals.judge(edit self, item: Ballot, cost: Int) -> Verdict {
 }
 
 fn Group.can_replace(self, votes: Votes, cost: Int) -> Bool {
-  @kept.any(rival => rival.cost + rival.features.excess_over(votes) <= cost)
+  (@least is some(least) and least.can_replace(votes, cost))
+    or @kept.any(rival => rival.cost + rival.features.excess_over(votes) <= cost)
+}
+
+fn Group.keep(edit self, votes: Votes, cost: Int) {
+  @kept.push(Priced { cost, features: votes })
+  if edit @least is some(least) { least.add(votes, cost) }
+
+  // It's worked out again whenever the group has doubled, since there may be votes for new values.
+  if @kept.size >= few_rivals and @kept.size.count_ones() == 1 { @least = least_costs_of(@kept) }
+}
+
+// Returns none if the cells would take longer to check than the rivals.
+fn least_costs_of(kept: [Priced<Votes>]) -> LeastCosts? {
+  listed = List.filled_by(kept[0].features.size(), variable => {
+    Set.of(kept.flat_map(rival => rival.features.tallies[variable].votes)).keys()
+  })
+
+  var cell_count = 1
+  for values in listed { cell_count = cell_count.saturating_mul(values.size + 1) }
+  if cell_count > cells_per_rival * kept.size { return none }
+
+  var least = LeastCosts(listed, kept[0].features, kept[0].cost)
+  for rival in kept[1..] { least.add(rival.features, rival.cost) }
+  least
 }

@@ -2,7 +2,7 @@
 // suit it best, and an agreement is broken for each part that didn't vote for the value chosen.
 
 // A value is listed once for each vote. They're kept sorted, so that equal tallies compare equal.
-pub type Tally { votes: List<Size> = [] }
+pub type Tally { pub readonly votes: List<Size> = [] }
 
 pub fn empty() -> Tally {
   claim every value: Size { result.penalty(value) == 0 }
@@ -96,7 +96,7 @@ pub fn Tally.excess_over(self, other: Tally) -> Int {
 
 fn Tally.votes_for(self, value: Size) -> Int { @votes.count(vote => vote == value) }
 
-fn Tally.most_votes(self) -> Int {
+pub fn Tally.most_votes(self) -> Int {
   claim every value: Size { @votes_for(value) <= result }
   claim if @votes.is_empty() {
     result == 0

@@ -1,7 +1,8 @@
-// Words with so many entries that the parser looks up those that agree, and doesn't try them all.
+// Words with so many entries that the parser has quicker ways than to try each with each.
 
 import agreement { Grammar }
 import random { Rng }
+import /speed/phrases
 
 // Each has three values, of which 0 stands for a feature that's left out.
 fn random_entries(edit rng: Rng) -> List<List<Int>> {
@@ -34,4 +35,13 @@ test "there's a reading for each pair of entries that agree" (seed: u64) {
     """
   outcome = Grammar(rules, listing("a", lefts) + listing("b", rights)).parse("a b")
   expect 2 * expected == if outcome is :accepted(readings) { readings.count() } else { 0 }
+}
+
+test "a long rule has as few clashes as trying every choice of values gives" (seed: u64) {
+  set_time_limit(120s)
+  var rng = random.new(seed)
+  sample = phrases.random_phrases(edit rng, [4, 3, 2], count: 2, longest: 5)
+  outcome = sample.grammar(has_word_rules: rng.chance(0.5)).parse(sample.text())
+  expect sample.fewest_clashes()
+    == if outcome is :mistake(mistake) { mistake.clashes.size } else { 0 }
 }
