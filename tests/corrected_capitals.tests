@@ -1,6 +1,7 @@
 // Which capital a correction's new first word gets, if any.
 
 import agreement { Change, Grammar }
+import random
 
 fn corrected(grammar: Grammar, text: Str) -> List<Text> {
   grammar.correct(text, 10).map(correction => copy correction.text)
@@ -46,4 +47,55 @@ test "it's passed on if it spells no other word, or if my word is on the line in
   grammar = Grammar("S -> P[n=?n] V[n=?n]", word_list)
   expect corrected(grammar, "I were.") == ["We were."]
   expect corrected(grammar, "Sie schlaft.") == ["Ihr schlaft."]
+}
+
+const letters: List<Text> = ["a", "b", "c", "d", "A", "B", "C", "D"]
+
+// Some letters are units, which are listed or quoted, and each measures something of its own.
+fn letter_units(known: [Text], quoted: [Text], lines: [List<Text>]) -> Grammar {
+  var rules = `S -> U[d=?d] "of" T[d=?d]`, word_list = ""
+  for unit in known {
+    word_list.add("thing_{unit}: T[d={unit}]\n")
+    if quoted.has(unit) {
+      rules.add("\nU[d={unit}] -> \"{unit}\"")
+    } else {
+      word_list.add("{unit}: U[d={unit}]\n")
+    }
+  }
+
+  Grammar(rules, word_list + lines.map(line => "= {line.join(" ")}\n").join(""))
+}
+
+// Returns what a first word with a capital can be swapped for, as it would be written.
+fn first_words(typed: Text, known: [Text], lines: [List<Text>]) -> List<Text> {
+  var written = List<Text>()
+  for line in lines.filter(line => line.has(typed) or line.has(typed.lower_ascii())) {
+    for form in line {
+      is_exact = line.has(typed) and known.has(form.upper_ascii())
+      written.push_unique(if is_exact { copy form } else { form.upper_ascii() })
+    }
+  }
+
+  written
+}
+
+test "a line that has my word with its capital never gives a unit that's not on it" (seed: u64) {
+  var rng = random.new(seed)
+  known = rng.sample(letters, 6)
+  lines = List.filled_by(rng.between(1, 3), _ => rng.sample(known, rng.between(2, 4)))
+  grammar = letter_units(known, rng.sample(known, 2), lines)
+  for typed in letters[4..] {
+    for meant in known {
+      text = "{typed} of thing_{meant}"
+      if grammar.parse(text) is not :mistake(_) { continue }
+
+      given = grammar.correct(text, 10).map(correction => copy correction.words[0])
+      if not lines.any(line => line.has(typed.lower_ascii())) {
+        expect given.all(word => not known.has(word) or lines.any(line => line.has(word)))
+      }
+
+      expect given == first_words(typed, known, lines)
+        .filter(word => meant == word or meant == word.lower_ascii())
+    }
+  }
 }

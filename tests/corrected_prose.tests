@@ -27,11 +27,24 @@ fn choices_at(grammar: Grammar, lines: [List<Text>], typed: [Text], at: Size) ->
   }
 
   has_capital = typed[..at].all(word => word == "(") and typed[at].chars.any(c => c is 'I' | 'O')
-  if has_capital { found.append(found.map(word => word.lower_ascii())) }
+  in_lower_case = if has_capital { found.map(word => word.lower_ascii()) } else { [] }
 
-  forms = lines.filter(line => line.any(word => found.has(word))).flat_map(line => line)
-  Set.of([typed[at]] + forms.map(form => if has_capital { with_capital(form) } else { copy form }))
-    .keys()
+  var choices = Set.of([typed[at]])
+  for line in lines {
+    has_mine = line.any(word => found.has(word))
+    if not has_mine and not line.any(word => in_lower_case.has(word)) { continue }
+    for form in line {
+      spells_another = has_mine and is_listed(grammar, with_capital(form))
+      choices.add(if has_capital and not spells_another { with_capital(form) } else { copy form })
+    }
+  }
+
+  choices.keys()
+}
+
+// A word that isn't first is found only as it's spelled.
+fn is_listed(grammar: Grammar, word: Str) -> Bool {
+  grammar.parse_words(["unknown", word]) is :unknown_words(unknown) and unknown.size == 1
 }
 
 // Returns the words of each correction.
