@@ -41,13 +41,13 @@ fn fault_in(keys: Set<Text>, is_listed: fn(Str) -> Bool) -> Text? {
   none
 }
 
-// Returns the words on the lines that have any of these keys, in the order that they're written.
-// Each comes with the position of the first key that its line has.
-pub fn Forms.of_keys(self, keys: [Text]) -> List<(Text, Size)> {
-  var found_by = Map<Size, Size>()
+// Returns the words of each line that has any of these keys, in the order that they're written.
+// Each line comes with the positions of the keys that it has.
+pub fn Forms.of_keys(self, keys: [Text]) -> List<(List<Text>, List<Size>)> {
+  var found_by = Map<Size, List<Size>>()
   for at, key in keys {
-    for line in @lines_with.get(key) else [] { _ = found_by.get_or_insert(line, at) }
+    for line in @lines_with.get(key) else [] { found_by.get_or_insert(line, []).push(at) }
   }
 
-  found_by.keys().sorted().flat_map(line => @lines[line].map(word => (copy word, found_by[line])))
+  found_by.keys().sorted().map(line => (copy @lines[line], copy found_by[line]))
 }

@@ -180,10 +180,17 @@ fn forms_in(grammar: Grammar, typed: Str, place: Place) -> List<Form> {
   needs_capital = place.is_first and begins_with_capital(key)
 
   var forms = List<Form>(), taken = Set.of([key])
-  for (listed, found_by) in grammar.forms.of_keys(keys.map(((each, _)) => copy each)) {
-    word = if needs_capital { capitalized(listed) } else { copy listed }
-    if not taken.add(word_key(word)) { continue }
-    forms.push(Form { word, entries: entries_in(grammar, word, place), dropped: keys[found_by].1 })
+  for (line, found_by) in grammar.forms.of_keys(keys.map(((each, _)) => copy each)) {
+    // If the line has the typed word with its capital, that may just be how it's spelled, as K is.
+    has_own_capital = found_by.any(at => begins_with_capital(keys[at].0))
+    for listed in line {
+      var word = if needs_capital { capitalized(listed) } else { copy listed }
+      if has_own_capital and not grammar.entries_of(word).is_empty() { word = listed }
+      if not taken.add(word_key(word)) { continue }
+
+      dropped = keys[found_by[0]].1
+      forms.push(Form { word, entries: entries_in(grammar, word, place), dropped })
+    }
   }
 
   forms
