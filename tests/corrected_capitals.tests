@@ -99,3 +99,27 @@ test "a line that has my word with its capital never gives a unit that's not on 
     }
   }
 }
+
+fn turkish() -> Grammar {
+  word_list = """
+    işçi ırmak: N[n=sg]
+    işçiler ırmaklar evler: N[n=pl]
+    geldi: V[n=sg]
+    = işçi işçiler
+    = ırmak ırmaklar
+    = evler işçi
+    """
+  Grammar("S -> N[n=?n] V[n=?n]", word_list)
+}
+
+test "a new word's i keeps its dot if my first word's capital has one" {
+  expect corrected(turkish(), "{each("İ", "I\u{307}")}şçiler geldi.") == ["İşçi geldi."]
+  expect turkish().correct_words(["İşçiler", "geldi"], 10).map(each => copy each.text)
+    == ["İşçi geldi"]
+}
+
+test "otherwise the capital of i is I" {
+  expect corrected(turkish(), "işçiler geldi.") == ["işçi geldi."]
+  expect corrected(turkish(), "Irmaklar geldi.") == ["Irmak geldi."]
+  expect corrected(turkish(), "Evler geldi.") == ["Işçi geldi."]
+}
