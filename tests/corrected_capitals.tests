@@ -2,6 +2,8 @@
 
 import agreement { Change, Grammar }
 import random
+import unicode
+import ./prose
 
 fn corrected(grammar: Grammar, text: Str) -> List<Text> {
   grammar.correct(text, 10).map(correction => copy correction.text)
@@ -122,4 +124,39 @@ test "otherwise the capital of i is I" {
   expect corrected(turkish(), "işçiler geldi.") == ["işçi geldi."]
   expect corrected(turkish(), "Irmaklar geldi.") == ["Irmak geldi."]
   expect corrected(turkish(), "Evler geldi.") == ["Işçi geldi."]
+}
+
+// Corrects a first word that begins with this, when it's listed with one letter and its other form
+// with another. Returns how the new word begins.
+fn new_beginning(typed: Str, listed: Str, other: Str) -> Text {
+  grammar = Grammar(
+    "S -> N[n=?n] V[n=?n]",
+    "{listed}x: N[n=pl]\n{other}y: N[n=sg]\nv: V[n=sg]\n= {listed}x {other}y",
+  )
+
+  [text] = corrected(grammar, "{typed}x v") else panic("it has one correction")
+  text.trim_suffix("y v")
+}
+
+// It leaves out second capitals, such as ẞ and the kelvin sign, which a correction never writes.
+fn usual_capitals() -> List<(Char, Char)> {
+  prose.alphabets()
+    .filter(((small, capital)) => capital == unicode.title_char(small) or capital == 'İ')
+}
+
+test "a correction never changes a capital that I typed rightly, in any alphabet" {
+  before = each("", "¿", "'")
+  for (small, capital) in usual_capitals() {
+    typed = unicode.nfd("{before}{capital}")
+    expect new_beginning(typed, "{before}{small}", "{before}{small}") == "{before}{capital}"
+  }
+}
+
+test "no other capital gives i a dot, and İ gives no other letter one" {
+  for (small, capital) in usual_capitals() {
+    if capital != 'İ' { expect new_beginning("{capital}", "{small}", "i") == "I" }
+    if small != 'i' { expect new_beginning("İ", "i", "{small}") == "{capital}" }
+  }
+
+  expect new_beginning("İ", "i", "i\u{302}") == "I\u{302}"
 }

@@ -40,7 +40,7 @@ test "a word that a caller has split off with its mark still has to be listed wi
 }
 
 // Returns each small letter with its capital. Turkish pairs the two kinds of i in its own way.
-fn alphabets() -> List<(Char, Char)> {
+pub fn alphabets() -> List<(Char, Char)> {
   capitals = List
     .filled_by(0x2_0000, code => Char.of(u32(code)))
     .filter_map(c => c)
