@@ -184,7 +184,7 @@ fn forms_in(grammar: Grammar, typed: Str, place: Place) -> List<Form> {
     // If the line has the typed word with its capital, that may just be how it's spelled, as K is.
     has_own_capital = found_by.any(at => begins_with_capital(keys[at].0))
     for listed in line {
-      var word = if needs_capital { capitalized(listed) } else { copy listed }
+      var word = if needs_capital { capitalized(listed, like: key) } else { copy listed }
       if has_own_capital and not grammar.entries_of(word).is_empty() { word = listed }
       if not taken.add(word_key(word)) { continue }
 
@@ -254,11 +254,14 @@ fn lower_case_forms(key: Str) -> List<Text> {
   if first == 'I' { [usual, "{marks}ı{rest}"] } else { [usual] }  // In Turkish it has no dot.
 }
 
-// Returns a listed word with a capital, unless a first word that had one wouldn't find it.
-fn capitalized(word: Str) -> Text {
+// Returns a listed word with a capital, unless a first word that had one wouldn't find it. Its i
+// keeps the dot, as in Turkish, if the key that it's to be like begins with İ.
+fn capitalized(word: Str, like: Str) -> Text {
   (marks, letters) = split_before_letters(word)
   first = letters.chars.first() else return word
-  with_capital = "{marks}{unicode.title_char(first)}{letters[first.utf8_size()..]}"
+  is_dotted = split_before_letters(like).1.starts_with("İ") and word_key(letters).starts_with("i")
+  capital = if is_dotted { 'İ' } else { unicode.title_char(first) }
+  with_capital = "{marks}{capital}{letters[first.utf8_size()..]}"
   if lower_case_forms(word_key(with_capital)).has(word_key(word)) { with_capital } else { word }
 }
 
