@@ -1,20 +1,12 @@
-// All that the search for the fewest broken agreements knows about a rule or a phrase.
-//
-// A tally can't say that two features must end up the same, as they must if a head or an entry has
-// one variable twice. So those features are kept as a tie, which has a case for each value that the
-// variable could have. Ties stay apart unless they share a variable, since seven of them with five
-// cases each would otherwise make 78,125.
+// All that the search for the fewest broken agreements knows about a rule or a phrase. Ties stay
+// apart unless they share a variable, as seven with five cases each would otherwise make 78,125.
 
 import ./candidates { Candidates }
 import ./chart { Features, Priced, Verdict }
 import ./grammar { Rule, Symbol }
 import ./rivals { Rivals }
-import ./tally
+import ./tie { Tie }
 import ./votes { Votes }
-
-// Values cost what they do in whichever case suits them best. The cases all have votes for the same
-// variables.
-pub data Tie { cases: List<Priced<Votes>> }
 
 // Values cost what they do in the votes and in each of the ties.
 pub data Ballot { votes: Votes, ties: List<Tie> = [] }
@@ -74,7 +66,7 @@ pub Ballot is Features {
 pub fn Ballot.excess_of(self, others: [Tie]) -> Int {
   var excess = 0
   for at, tie in others {
-    excess += tie.excess_over(@ties.get(at) else tie_of(votes.blank(@votes.size())))
+    excess += tie.excess_over(@ties.get(at) else Tie(votes.blank(@votes.size())))
   }
 
   excess
@@ -89,7 +81,7 @@ pub fn Ballot.case_count(self) -> Int {
 
 // Returns a ballot with no ties for each of those ways.
 fn Ballot.split(self, cost: Int) -> List<Priced<Ballot>> {
-  var all = tie_of(@votes)
+  var all = Tie(@votes)
   for tie in @ties { all = all.joined(tie) }
   all.cases.map(case => Priced {
     cost: cost + case.cost,
@@ -104,16 +96,12 @@ pub fn Ballot.count(edit self, part: Symbol, phrase: Ballot) -> Int {
   broken
 }
 
-// Returns what the tie's cheapest case costs, which is taken off all of them.
-fn Ballot.add(edit self, take tie: Tie) -> Int {
-  least = tie.cases.map(case => case.cost).min() else panic("a tie has a case")
-  for edit case in tie.cases { case.cost -= least }
-  match tie.variables() {
+// Returns how many agreements the tie is sure to break.
+fn Ballot.add(edit self, more: Tie) -> Int {
+  (least, tie) = more.lowered()
+  match indexes(tie.size()).filter(variable => tie.has(variable)) {
     [] => least
-    [variable] => {
-      best = tally.best_of(tie.cases.map(case => (case.cost, copy case.features.tallies[variable])))
-      least + @votes.add(variable, best)
-    }
+    [variable] => least + @votes.add(variable, tie.as_tally(variable))
     else => {
       @ties.push(tie)
       least
@@ -126,24 +114,25 @@ pub fn Ballot.is_tied(self, variable: Size) -> Bool { @ties.any(tie => tie.has(v
 // Takes out the variable's votes and every tie that has it, as one tie.
 fn Ballot.take_out(edit self, variable: Size) -> Tie {
   var own = votes.blank(@votes.size())
-  swap(edit own.tallies[variable], edit @votes.tallies[variable])
+  _ = own.add(variable, @votes.tallies[variable])
+  @votes = @votes.without(variable)
 
-  var all = tie_of(own)
-  for tie in @ties {
-    if not tie.has(variable) { continue }
-    all = if all.cases.size == 1 { all.joined(tie) } else { all.joined(tie).pruned() }
+  var all = Tie(own)
+  for tie in replace(edit @ties, []) {
+    if not tie.has(variable) {
+      @ties.push(tie)
+    } else if all.cases.size == 1 {
+      all = all.joined(tie)
+    } else {
+      all = all.joined(tie).pruned()
+    }
   }
 
-  @ties.retain(tie => not tie.has(variable))
   all
 }
 
 // Lets the variable have whichever value is best, and returns how many more agreements must break.
-fn Ballot.forget(edit self, variable: Size) -> Int {
-  if @is_tied(variable) { return @add(@take_out(variable).without(variable)) }
-  @votes.tallies[variable] = tally.empty()
-  0
-}
+fn Ballot.forget(edit self, variable: Size) -> Int { @add(@take_out(variable).without(variable)) }
 
 // Returns values for the rule's variables that break the least.
 pub fn Ballot.winners(take self, rule: Rule) -> List<Size?> {
@@ -168,98 +157,6 @@ pub fn Ballot.winners(take self, rule: Rule) -> List<Size?> {
   }
 
   chosen
-}
-
-fn tie_of(take votes: Votes) -> Tie { Tie { cases: [Priced { cost: 0, features: votes }] } }
-
-fn Tie.has(self, variable: Size) -> Bool { not @cases[0].features.tallies[variable].is_empty() }
-
-fn Tie.variables(self) -> List<Size> {
-  indexes(@cases[0].features.size()).filter(variable => @has(variable))
-}
-
-// Returns a phrase's tie as one among the variables of the rule that uses it as this part.
-fn Tie.as_part(self, part: Symbol, variable_count: Size) -> Tie {
-  Tie {
-    cases: @cases.map(case => {
-      var counted = votes.blank(variable_count)
-      cost = case.cost + counted.count(part, case.features)
-      Priced { cost, features: counted }
-    }),
-  }
-}
-
-fn Tie.joined(self, other: Tie) -> Tie {
-  var cases = List<Priced<Votes>>()
-  for mine in @cases {
-    for theirs in other.cases {
-      var both = Priced { cost: mine.cost + theirs.cost, features: mine.features }
-      for variable, votes in theirs.features.tallies {
-        if not votes.is_empty() { both.cost += both.features.add(variable, votes) }
-      }
-
-      cases.push(both)
-    }
-  }
-
-  Tie { cases }
-}
-
-fn Tie.without(take self, variable: Size) -> Tie {
-  for edit case in @cases { case.features.tallies[variable] = tally.empty() }
-  self
-}
-
-// Splits each case into one for each value that the variable could have.
-fn Tie.settled(self, variable: Size, values: [Size]) -> Tie {
-  Tie {
-    cases: @cases.flat_map(case => values.map(value => {
-      var settled = copy case
-      settled.cost += settled.features.tallies[variable].penalty(value)
-      settled.features.tallies[variable] = tally.single(value)
-      settled
-    })),
-  }
-}
-
-// The head's own values are left out, since they're in the votes that the phrase offers.
-fn Tie.offer(self, head: Symbol) -> Tie {
-  var offered = Tie {
-    cases: @cases.map(case => Priced { cost: case.cost, features: case.features.offer(head) }),
-  }
-
-  for slot, term in head.terms {
-    if term is :value(_) { offered = offered.without(slot) }
-  }
-
-  offered
-}
-
-// Drops each case that a cheaper one can replace.
-fn Tie.pruned(take self) -> Tie {
-  @cases.sort_by(case => case.cost)
-  var kept = List<Priced<Votes>>()
-  for case in take @cases {
-    if not kept.any(rival => rival.features.excess_over(case.features) <= case.cost - rival.cost) {
-      kept.push(case)
-    }
-  }
-
-  Tie { cases: kept }
-}
-
-// Returns a limit on what any values can cost here beyond what they cost in the other tie.
-fn Tie.excess_over(self, other: Tie) -> Int {
-  if self == other { return 0 }
-
-  var most = 0
-  for theirs in other.cases {
-    least = @cases.map(mine => mine.cost + mine.features.excess_over(theirs.features)).min()
-      else panic("a tie has a case")
-    most = max(most, least - theirs.cost)
-  }
-
-  most
 }
 
 fn indexes(count: Size) -> List<Size> { List.filled_by(count, at => Size(at)) }

@@ -1,8 +1,9 @@
 // The items that the search has kept for one run of words, and the test for dropping another.
 
-import ./ballot { Ballot, Tie }
+import ./ballot { Ballot }
 import ./chart { Priced, Verdict }
 import ./least_costs { LeastCosts }
+import ./tie { Tie }
 import ./votes { Votes }
 
 pub type Rivals { groups: List<Group> = [] }
@@ -39,14 +40,14 @@ pub fn Rivals.judge(edit self, item: Ballot, cost: Int) -> Verdict {
   }
 }
 
-fn Group.can_replace(self, votes: Votes, cost: Int) -> Bool {
-  (@least is some(least) and least.can_replace(votes, cost))
-    or @kept.any(rival => rival.cost + rival.features.excess_over(votes) <= cost)
+fn Group.can_replace(self, item: Votes, cost: Int) -> Bool {
+  (@least is some(least) and least.can_replace(item, cost))
+    or @kept.any(rival => votes.can_replace(rival, item, cost))
 }
 
-fn Group.keep(edit self, votes: Votes, cost: Int) {
-  @kept.push(Priced { cost, features: votes })
-  if edit @least is some(least) { least.add(votes, cost) }
+fn Group.keep(edit self, item: Votes, cost: Int) {
+  @kept.push(Priced { cost, features: item })
+  if edit @least is some(least) { least.add(item, cost) }
 
   // It's worked out again whenever the group has doubled, since there may be votes for new values.
   if @kept.size >= few_rivals and @kept.size.count_ones() == 1 { @least = least_costs_of(@kept) }

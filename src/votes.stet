@@ -86,11 +86,30 @@ pub fn Votes.excess_over(self, other: Votes) -> Int {
   excess
 }
 
+// Says whether the rival is always as cheap as these votes, which have cost this much so far.
+pub fn can_replace(rival: Priced<Votes>, votes: Votes, cost: Int) -> Bool {
+  rival.cost + rival.features.excess_over(votes) <= cost
+}
+
 // Adds votes for one variable, and returns how many agreements that breaks.
 pub fn Votes.add(edit self, variable: Size, more: Tally) -> Int {
   (both, cost) = @tallies[variable].joined(more)
   @tallies[variable] = both
   cost
+}
+
+pub fn Votes.add_all(edit self, other: Votes) -> Int {
+  var cost = 0
+  for variable, more in other.tallies {
+    if not more.is_empty() { cost += @add(variable, more) }
+  }
+
+  cost
+}
+
+pub fn Votes.without(take self, variable: Size) -> Votes {
+  @tallies[variable] = tally.empty()
+  self
 }
 
 // Returns what those of the variables that have values cost.
