@@ -1,10 +1,10 @@
 // The items that the search has kept for one run of words, and the test for dropping another.
 
-import ./ballot { Ballot }
+import ./ballot { Ballot, total_penalty }
 import ./chart { Priced, Verdict }
 import ./least_costs { LeastCosts }
 import ./tie { Tie }
-import ./votes { Votes }
+import ./votes { Votes, cost_in }
 
 pub type Rivals { groups: List<Group> = [] }
 
@@ -12,6 +12,7 @@ pub type Rivals { groups: List<Group> = [] }
 // can replace another, though a few together cover every choice of values. So a large group also
 // knows the least that each choice costs.
 type Group { ties: List<Tie>, kept: List<Priced<Votes>> = [], least: LeastCosts? = none }
+  claim if @least is some(least) { is_reached(least, @kept) }
 
 pub fn Rivals.new() -> Rivals { Rivals {} }
 
@@ -24,6 +25,29 @@ const cells_per_rival = 64
 
 // Drops the item if those that were kept earlier can replace it, and otherwise keeps it.
 pub fn Rivals.judge(edit self, item: Ballot, cost: Int) -> Verdict {
+  // The item that's dropped wouldn't have been cheaper, whatever values are chosen in the end.
+  claim if result is :drop {
+    every values: [Size] {
+      any group in old @groups {
+        has_as_cheap(
+          group.kept,
+          values,
+          cost + item.penalty(values) - total_penalty(group.ties, values),
+        )
+      }
+    }
+  }
+
+  // Its rivals are only ever items that were kept.
+  claim every group in @groups {
+    every rival in group.kept {
+      (old self).has(group.ties, rival)
+        or (result is not :drop
+          and group.ties == item.ties
+          and rival == Priced { cost, features: item.votes })
+    }
+  }
+
   for group in @groups {
     if group.can_replace(item.votes, cost - item.excess_of(group.ties)) { return :drop }
   }
@@ -41,11 +65,17 @@ pub fn Rivals.judge(edit self, item: Ballot, cost: Int) -> Verdict {
 }
 
 fn Group.can_replace(self, item: Votes, cost: Int) -> Bool {
+  claim if result {
+    every values: [Size] { has_as_cheap(@kept, values, cost + item.penalty(values)) }
+  }
+
   (@least is some(least) and least.can_replace(item, cost))
     or @kept.any(rival => votes.can_replace(rival, item, cost))
 }
 
 fn Group.keep(edit self, item: Votes, cost: Int) {
+  claim @ties == old @ties and @kept == old @kept + [Priced { cost, features: item }]
+
   @kept.push(Priced { cost, features: item })
   if edit @least is some(least) { least.add(item, cost) }
 
@@ -55,6 +85,8 @@ fn Group.keep(edit self, item: Votes, cost: Int) {
 
 // Returns none if the cells would take longer to check than the rivals.
 fn least_costs_of(kept: [Priced<Votes>]) -> LeastCosts? {
+  claim if result is some(least) { is_reached(least, kept) }
+
   listed = List.filled_by(kept[0].features.size(), variable => {
     Set.of(kept.flat_map(rival => rival.features.tallies[variable].votes)).keys()
   })
@@ -64,6 +96,23 @@ fn least_costs_of(kept: [Priced<Votes>]) -> LeastCosts? {
   if cell_count > cells_per_rival * kept.size { return none }
 
   var least = LeastCosts(listed, kept[0].features, kept[0].cost)
-  for rival in kept[1..] { least.add(rival.features, rival.cost) }
+  for rival in kept[1..] {
+    invariant is_reached(least, kept)
+
+    least.add(rival.features, rival.cost)
+  }
+
   least
+}
+
+spec fn has_as_cheap(kept: [Priced<Votes>], values: [Size], limit: Int) -> Bool {
+  any rival in kept { cost_in(rival, values) <= limit }
+}
+
+spec fn is_reached(least: LeastCosts, kept: [Priced<Votes>]) -> Bool {
+  every values: [Size] { has_as_cheap(kept, values, least.limit(values)) }
+}
+
+spec fn Rivals.has(self, ties: List<Tie>, rival: Priced<Votes>) -> Bool {
+  any group in @groups { group.ties == ties and group.kept.has(rival) }
 }

@@ -18,19 +18,54 @@ pub fn single(value: Size) -> Tally {
   Tally { votes: [value] }
 }
 
-// Returns a tally in which each value costs the least that it does in any of these, each of which
-// has a cost of its own.
+// Returns a tally in which each value costs the least that it does in any of these. Each has a cost
+// of its own, and the least of those has to be 0.
 pub fn best_of(choices: [(Int, Tally)]) -> Tally {
-  unvoted = choices.map(((cost, tally)) => cost + tally.most_votes()).min() else return empty()
-  var counts = Map<Size, Int>()
-  for (cost, tally) in choices {
-    for value in tally.votes {
-      edit count = counts.get_or_insert(value, 0)
-      count = max(count, unvoted - cost - tally.penalty(value))
+  require choices.map(choice => choice.0).min() == 0
+
+  claim every value: Size {
+    (every choice in choices { result.penalty(value) <= choice.0 + choice.1.penalty(value) })
+      and any choice in choices { result.penalty(value) == choice.0 + choice.1.penalty(value) }
+  }
+
+  // A value gets a vote for each agreement fewer that it breaks than a value with none.
+  unvoted = choices.map(choice => choice.0 + choice.1.most_votes()).min() else panic("it has one")
+  var votes = List<Size>()
+  for at, choice in choices {
+    invariant every value: Size { is_earned(choices, unvoted, value, votes.count_of(value)) }
+    invariant every value: Size {
+      every done in choices[..at] {
+        votes.count_of(value) >= unvoted - done.0 - done.1.penalty(value)
+      }
+    }
+
+    spec before = votes
+    for index, value in choice.1.votes {
+      invariant every other: Size { is_earned(choices, unvoted, other, votes.count_of(other)) }
+      invariant every other: Size { votes.count_of(other) >= before.count_of(other) }
+      invariant every other in choice.1.votes[..index] {
+        votes.count_of(other) >= unvoted - choice.0 - choice.1.penalty(other)
+      }
+
+      missing = unvoted - choice.0 - choice.1.penalty(value) - votes.count(vote => vote == value)
+      if missing > 0 { votes.grow_by(missing, value) }
     }
   }
 
-  Tally { votes: counts.keys().sorted().flat_map(value => List.filled(Size(counts[value]), value)) }
+  spec unsorted = votes
+  best = Tally { votes: votes.sorted() }
+  prove every value: Size { best.votes_for(value) == unsorted.count_of(value) }
+  prove best.most_votes() <= unvoted
+  prove every choice in choices {
+    if choice.0 == 0 and choice.1.winner() is some(value) { best.votes_for(value) >= unvoted }
+  }
+
+  prove best.most_votes() == unvoted
+  best
+}
+
+spec fn is_earned(choices: [(Int, Tally)], unvoted: Int, value: Size, count: Int) -> Bool {
+  any choice in choices { count == unvoted - choice.0 - choice.1.penalty(value) } or count == 0
 }
 
 pub fn Tally.is_empty(self) -> Bool { @votes.is_empty() }

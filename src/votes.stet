@@ -3,6 +3,8 @@
 // vote on each variable, and a draw is left open for the rest of the sentence. This is Fitch's
 // method for the fewest changes on a family tree.
 
+part proofs/votes
+
 import ./chart { Priced }
 import ./grammar { Rule, Symbol, Term, is_needed }
 import ./tally { Tally }
@@ -10,7 +12,11 @@ import ./tally { Tally }
 // A tally for each of a rule's variables, or for each feature of a phrase.
 pub data Votes { tallies: List<Tally> }
 
-pub fn blank(size: Size) -> Votes { Votes { tallies: List.filled(size, tally.empty()) } }
+pub fn blank(size: Size) -> Votes {
+  claim result.tallies.size == size and every values: [Size] { result.penalty(values) == 0 }
+
+  Votes { tallies: List.filled(size, tally.empty()) }
+}
 
 pub fn Votes.size(self) -> Size { @tallies.size }
 
@@ -70,9 +76,7 @@ pub fn Votes.advance(self, rule: Rule, position: Size, phrase: Votes) -> Priced<
 
 // Returns the most that any values can cost here beyond what they cost in the other votes.
 pub fn Votes.excess_over(self, other: Votes) -> Int {
-  claim if other.tallies.size == @tallies.size {
-    every values: [Size] { @penalty(values) <= other.penalty(values) + result }
-  }
+  claim every values: [Size] { @penalty(values) <= other.penalty(values) + result }
 
   var excess = 0
   for at, votes in @tallies {
@@ -88,28 +92,58 @@ pub fn Votes.excess_over(self, other: Votes) -> Int {
 
 // Says whether the rival is always as cheap as these votes, which have cost this much so far.
 pub fn can_replace(rival: Priced<Votes>, votes: Votes, cost: Int) -> Bool {
+  // What's dropped wouldn't have been cheaper, whatever values are chosen in the end.
+  claim if result {
+    every values: [Size] { cost_in(rival, values) <= cost + votes.penalty(values) }
+  }
+
   rival.cost + rival.features.excess_over(votes) <= cost
 }
 
 // Adds votes for one variable, and returns how many agreements that breaks.
 pub fn Votes.add(edit self, variable: Size, more: Tally) -> Int {
+  claim result >= 0 and @tallies.size == old @tallies.size
+  claim every values: [Size] {
+    result + @penalty(values)
+      == (old self).penalty(values) + more.penalty(values.get(variable) else 0)
+  }
+
   (both, cost) = @tallies[variable].joined(more)
   @tallies[variable] = both
   cost
 }
 
 pub fn Votes.add_all(edit self, other: Votes) -> Int {
+  claim result >= 0 and @tallies.size == old @tallies.size
+  claim every values: [Size] {
+    result + @penalty(values) == (old self).penalty(values) + other.penalty(values)
+  }
+
   var cost = 0
   for variable, more in other.tallies {
+    invariant cost >= 0 and @tallies.size == old @tallies.size
+    invariant every values: [Size] {
+      cost + @penalty(values)
+        == (old self).penalty(values) + penalty_of(other.tallies, values, variable)
+    }
+
     if not more.is_empty() { cost += @add(variable, more) }
   }
 
   cost
 }
 
-pub fn Votes.without(take self, variable: Size) -> Votes {
-  @tallies[variable] = tally.empty()
-  self
+pub fn Votes.without(self, variable: Size) -> Votes {
+  claim variable < @tallies.size and result.tallies.size == @tallies.size
+  claim result.tallies[variable].is_empty()
+  claim every values: [Size] {
+    result.penalty(values) + @tallies[variable].penalty(values.get(variable) else 0)
+      == @penalty(values)
+  }
+
+  var rest = copy self
+  rest.tallies[variable] = tally.empty()
+  rest
 }
 
 // Returns what those of the variables that have values cost.
@@ -173,14 +207,22 @@ pub fn Votes.offer(self, head: Symbol) -> Votes {
 }
 
 // How many more agreements these values break than the best ones do.
-spec fn Votes.penalty(self, values: [Size]) -> Int { penalty_of(@tallies, values, @tallies.size) }
+pub spec fn Votes.penalty(self, values: [Size]) -> Int {
+  penalty_of(@tallies, values, @tallies.size)
+}
+
+pub spec fn cost_in(priced: Priced<Votes>, values: [Size]) -> Int {
+  priced.cost + priced.features.penalty(values)
+}
 
 // The same for a phrase that's used as this part of a rule, whose variables have these values.
 spec fn Votes.penalty_as(self, part: Symbol, values: [Size]) -> Int {
   penalty_of(@tallies, filled(part, values), part.terms.size)
 }
 
-spec fn penalty_of(tallies: [Tally], values: [Size], count: Int) -> Int {
+pub spec fn penalty_of(tallies: [Tally], values: [Size], count: Int) -> Int {
+  claim result >= 0
+
   if count <= 0 { return 0 }
   last = if count <= tallies.size {
     tallies[count - 1].penalty(values.get(count - 1) else 0)
@@ -192,24 +234,28 @@ spec fn penalty_of(tallies: [Tally], values: [Size], count: Int) -> Int {
 }
 
 // Whether two choices of values are the same for each variable that the rule uses from here on.
-spec fn same_where_needed(rule: Rule, position: Int, variables: Int, a: [Size], b: [Size]) -> Bool {
+pub spec fn same_where_needed(
+  rule: Rule,
+  position: Int,
+  variables: Int,
+  a: [Size],
+  b: [Size],
+) -> Bool {
   every variable in 0..variables {
     if is_needed(rule, variable, position) { (a.get(variable) else 0) == (b.get(variable) else 0) }
   }
 }
 
-proof fn same_penalties(a: [Tally], a_values: [Size], b: [Tally], b_values: [Size], count: Int) {
-  require count <= a.size, count <= b.size
-  require every at in 0..count {
-    a[at].penalty(a_values.get(at) else 0) == b[at].penalty(b_values.get(at) else 0)
-  }
-
-  claim penalty_of(a, a_values, count) == penalty_of(b, b_values, count)
-}
-
-spec fn filled(part: Symbol, values: [Size]) -> [Size] {
+pub spec fn filled(part: Symbol, values: [Size]) -> [Size] {
   part.terms.map(term => match term {
     :value(value) => value
     :variable(variable) => values.get(variable) else 0
   })
+}
+
+// Whether two choices of values are the same for all but one of this many variables.
+pub spec fn same_except(variable: Int, variables: Int, a: [Size], b: [Size]) -> Bool {
+  every other in 0..variables {
+    other == variable or (a.get(other) else 0) == (b.get(other) else 0)
+  }
 }
