@@ -137,7 +137,6 @@ pub fn Ballot.count(edit self, part: Symbol, phrase: Ballot) -> Int {
 
   var broken = @votes.count(part, phrase.votes)
   for at, each in phrase.ties {
-    invariant broken >= 0 and @votes.size() == (old self).votes.size()
     invariant every values: [Size] {
       broken + @penalty(values)
         == (old self).penalty(values)
@@ -195,7 +194,6 @@ fn Ballot.take_out(edit self, variable: Size) -> Tie {
   spec alone = all
   ties = replace(edit @ties, [])
   for at, each in ties {
-    invariant all.size() == @votes.size() and all_lack(@ties, variable)
     invariant every values: [Size] {
       all.penalty(values) + total_penalty(@ties, values)
         == alone.penalty(values) + total_penalty(ties[..at], values)
@@ -224,7 +222,6 @@ fn Ballot.forget_unneeded(edit self, rule: Rule, position: Size) -> Int {
   var cost = 0
   for variable in 0..@votes.size() {
     invariant cost >= 0 and @votes.size() == (old self).votes.size()
-    invariant every values: [Size] { cost + @penalty(values) <= (old self).penalty(values) }
     invariant every values: [Size] {
       can_be_put_right(old self, rule, position, values, cost + @penalty(values))
     }

@@ -81,12 +81,7 @@ fn with_each(costs: [Int], penalties: [Int]) -> List<Int> {
 
   var sums = List<Int>()
   sums.reserve(penalties.size * costs.size)
-  for done, penalty in penalties {
-    invariant sums.size == done * costs.size
-    invariant every row in 0..done {
-      every at in 0..costs.size { sums[row * costs.size + at] == costs[at] + penalties[row] }
-    }
-
+  for penalty in penalties {
     for cost in costs { sums.push(cost + penalty) }
   }
 

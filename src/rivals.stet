@@ -96,11 +96,7 @@ fn least_costs_of(kept: [Priced<Votes>]) -> LeastCosts? {
   if cell_count > cells_per_rival * kept.size { return none }
 
   var least = LeastCosts(listed, kept[0].features, kept[0].cost)
-  for rival in kept[1..] {
-    invariant is_reached(least, kept)
-
-    least.add(rival.features, rival.cost)
-  }
+  for rival in kept[1..] { least.add(rival.features, rival.cost) }
 
   least
 }

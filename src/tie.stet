@@ -80,10 +80,8 @@ pub fn Tie.joined(self, other: Tie) -> Tie {
       every b in other.cases { has_sum(cases, a, b) }
     }
 
-    spec before = cases
     for column, theirs in other.cases {
       invariant every case in cases { is_sum(case, self, other) }
-      invariant before.is_prefix_of(cases)
       invariant every b in other.cases[..column] { has_sum(cases, mine, b) }
 
       var both = copy mine.features

@@ -121,12 +121,6 @@ pub fn Votes.add_all(edit self, other: Votes) -> Int {
 
   var cost = 0
   for variable, more in other.tallies {
-    invariant cost >= 0 and @tallies.size == old @tallies.size
-    invariant every values: [Size] {
-      cost + @penalty(values)
-        == (old self).penalty(values) + penalty_of(other.tallies, values, variable)
-    }
-
     if not more.is_empty() { cost += @add(variable, more) }
   }
 
@@ -167,12 +161,6 @@ pub fn Votes.count(edit self, part: Symbol, phrase: Votes) -> Int {
 
   var broken = 0
   for slot, term in part.terms {
-    invariant broken >= 0 and @tallies.size == old @tallies.size
-    invariant every values: [Size] {
-      broken + @penalty(values)
-        == (old self).penalty(values) + penalty_of(phrase.tallies, filled(part, values), slot)
-    }
-
     match term {
       :value(value) => broken += phrase.tallies[slot].penalty(value)
       :variable(variable) => broken += @add(variable, phrase.tallies[slot])

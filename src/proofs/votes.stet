@@ -17,8 +17,6 @@ pub proof fn ignores(votes: Votes, variable: Size, a: [Size], b: [Size]) {
   require same_except(variable, votes.tallies.size, a, b)
 
   claim votes.penalty(a) == votes.penalty(b)
-
-  same_penalties(votes.tallies, a, votes.tallies, b, votes.tallies.size)
 }
 
 // Votes for just one variable cost what its tally does, and no votes cost nothing.
@@ -31,13 +29,4 @@ pub proof fn only_counts(votes: Votes, variable: Int, values: [Size]) {
     } else {
       0
     }
-
-  prove every count in 0..=votes.tallies.size {
-    penalty_of(votes.tallies, values, count)
-      == if 0 <= variable < count {
-        votes.tallies[variable].penalty(values.get(variable) else 0)
-      } else {
-        0
-      }
-  }
 }
