@@ -19,8 +19,10 @@ pub fn Rivals.new() -> Rivals { Rivals {} }
 // A step with ties takes about this many times as long as one without.
 const tie_slowness = 16
 
-// Fewer than this are just checked one by one, and checking one takes as long as this many cells.
-const few_rivals = 8
+// Fewer than this are just checked one by one, as a word's entries usually are.
+const few_rivals = 64
+
+// Checking one rival takes about as long as checking this many cells.
 const cells_per_rival = 64
 
 // Drops the item if those that were kept earlier can replace it, and otherwise keeps it.

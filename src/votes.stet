@@ -97,7 +97,18 @@ pub fn can_replace(rival: Priced<Votes>, votes: Votes, cost: Int) -> Bool {
     every values: [Size] { cost_in(rival, values) <= cost + votes.penalty(values) }
   }
 
-  rival.cost + rival.features.excess_over(votes) <= cost
+  var most = rival.cost
+  for at, its_votes in rival.features.tallies {
+    invariant every values: [Size] {
+      rival.cost + penalty_of(rival.features.tallies, values, at)
+        <= most + penalty_of(votes.tallies, values, at)
+    }
+
+    most += its_votes.excess_over(votes.tallies[at])
+    if most > cost { return false }
+  }
+
+  most <= cost
 }
 
 // Adds votes for one variable, and returns how many agreements that breaks.
