@@ -42,6 +42,32 @@ fn finds_clashes(grammar: Grammar, text: Str, expected: Int) -> Bool {
   is_quick("parse: {text}", expected, () => clash_count(grammar, text))
 }
 
+fn reported_cases() -> List<Bool> {
+  rates = Grammar(samples.rate_rules, samples.currency_entries(170) + samples.currency_line(170))
+  backwards = ["C1 to C2", "C1 to C1", "C2 to C2", "C2 to C1"].map(rate => "{rate} plus {rate}")
+  kept = "C1 to C3 plus C1 to C3 plus C1 to C3"
+  tied_rules = "{samples.tied_rate_rules}\n{samples.currency_rules(170)}"
+  german = Grammar(samples.german_rules(), samples.german_words())
+  dogs = "Die schönen neuen kleinen alten roten Hunde sieht der Katze mit das Hund ohne dem Haus"
+  [
+    corrects(rates, "C1 to C2 plus C2 to C1", [], backwards),
+    corrects(rates, "C1 to C2 plus C1 to C2 plus C1 to C3", [10], [kept]),
+    finds_clashes(
+      Way.by_entry.grammar(has_unit_rules: false),
+      "2 F plus 2 ohm plus 2 S plus 2 lx plus 2 L plus 2 J/K plus 2 J/mol",
+      15,
+    ),
+    finds_clashes(Way.by_entry.grammar(has_unit_rules: true), "2 m plus ".repeat(5) + "2 kg", 2),
+    finds_clashes(
+      Grammar(tied_rules, samples.tied_rate_plus),
+      "C1 to C2 plus ".repeat(12) + "C1 to C3",
+      1,
+    ),
+    finds_clashes(german, "Das kleinen alten roten Katze sehen der kleinen alten roten Haus.", 5),
+    finds_clashes(german, "{dogs} mit die Katze ohne dem Hunde mit das Katze.", 10),
+  ]
+}
+
 fn corrected_sums() -> List<Bool> {
   List.filled_by(24, seed => {
     var rng = random.new(u64(seed))
@@ -97,8 +123,12 @@ fn long_rules() -> List<Bool> {
 }
 
 fn main() -> u8 {
-  passed =
-    corrected_sums() + [corrected_in_many_ways()] + tied_units() + tied_currencies() + long_rules()
+  passed = reported_cases()
+    + corrected_sums()
+    + [corrected_in_many_ways()]
+    + tied_units()
+    + tied_currencies()
+    + long_rules()
   failures = passed.count(each => not each)
   Console.print("{failures} of {passed.size} failed")
   if failures == 0 { 0 } else { 1 }
