@@ -7,12 +7,13 @@ import ./candidates { Candidates }
 import ./chart { Features, Priced, Verdict }
 import ./grammar { Rule, Symbol }
 import ./rivals { Rivals }
+import ./tally
 import ./tie { Tie }
 import ./votes { Votes, filled, same_except, same_where_needed }
 
 // Values cost what they do in the votes and in each of the ties.
-pub data Ballot { votes: Votes, ties: List<Tie> = [] }
-  where ties.all(each => each.size() == votes.size())
+pub type Ballot { pub readonly votes: Votes, pub readonly ties: List<Tie> = [] }
+  claim every each in @ties { each.size() == @votes.size() }
 
 // A phrase whose ties have no more than `most_split` cases in all becomes one phrase for each case.
 pub data Context { candidates: Candidates, most_split: Int = 1 }
@@ -69,13 +70,11 @@ pub Ballot is Features {
       if not is_repeated and not gathered.is_tied(variable) { continue }
 
       taken = gathered.take_out(variable)
-
-      // allow(slow-guard): taking it out has just looked at each tie.
       gathered.ties.push(if is_repeated { taken.settled(variable, values) } else { taken })
     }
 
     var offered = Ballot { votes: gathered.votes.offer(rule.head) }, cost = 0
-    for each in gathered.ties { cost += offered.add(each.offer(rule.head).pruned()) }
+    for each in gathered.ties { cost += offered.add(each.offer(rule.head)) }
     if not offered.ties.is_empty() and offered.case_count() <= context.most_split {
       return offered.split(cost)
     }
@@ -150,7 +149,8 @@ pub fn Ballot.count(edit self, part: Symbol, phrase: Ballot) -> Int {
   broken
 }
 
-// Returns how many agreements the tie is sure to break.
+// Returns how many agreements the tie is sure to break. It's kept as a tie only if it has several
+// variables.
 fn Ballot.add(edit self, more: Tie) -> Int {
   require more.size() == @votes.size()
 
@@ -170,11 +170,11 @@ fn Ballot.add(edit self, more: Tie) -> Int {
     return least + @votes.add(first, lowered.as_tally(first))
   }
 
-  @ties.push(lowered)
+  @ties.push(lowered.pruned())
   least
 }
 
-pub fn Ballot.is_tied(self, variable: Size) -> Bool { @ties.any(each => each.has(variable)) }
+fn Ballot.is_tied(self, variable: Size) -> Bool { @ties.any(each => each.has(variable)) }
 
 // Takes out the variable's votes and every tie that has it, as one tie.
 fn Ballot.take_out(edit self, variable: Size) -> Tie {
@@ -199,13 +199,7 @@ fn Ballot.take_out(edit self, variable: Size) -> Tie {
         == alone.penalty(values) + total_penalty(ties[..at], values)
     }
 
-    if not each.has(variable) {
-      @ties.push(each)
-    } else if all.cases.size == 1 {
-      all = all.joined(each)
-    } else {
-      all = all.joined(each).pruned()
-    }
+    if not each.has(variable) { @ties.push(each) } else { all = all.pruned().joined(each) }
   }
 
   all
@@ -246,6 +240,17 @@ fn Ballot.forget(edit self, variable: Size) -> Int {
   taken = @take_out(variable)
   proof ignores(self, variable)
   @add(taken.without(variable))
+}
+
+// Counts the value that the rule above has for one of the head's features. The phrase goes along
+// with it only if that costs nothing, unless that depends on the variable's other uses.
+pub fn Ballot.ask_for(edit self, head: Symbol, slot: Size, value: Size) {
+  :variable(variable) = head.terms[slot] else return
+  if @is_tied(variable)
+      or head.terms.count(term => term == head.terms[slot]) > 1
+      or @votes.tallies[variable].penalty(value) == 0 {
+    _ = @votes.add(variable, tally.single(value))
+  }
 }
 
 // Returns values for the rule's variables that break the least.

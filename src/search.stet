@@ -6,7 +6,6 @@ import ./chart { Chart }
 import ./forest { Forest, Use }
 import ./grammar { Grammar }
 import ./links { Values }
-import ./tally
 
 // A tree, and values for its variables that break this many of its links.
 pub data Closest { tree: List<Use>, values: Values, broken: Int }
@@ -40,17 +39,8 @@ fn elect(grammar: Grammar, tree: [Use], offers: [Ballot]) -> Values {
     rule = grammar.rules[use.rule]
     var counted = Ballot.begin(rule)
     for position, child in use.children { _ = counted.count(rule.body[position], offers[child]) }
-
-    for slot, term in rule.head.terms {
-      :variable(variable) = term else continue
-      value = asked[id][slot] else continue
-
-      // A variable's best value depends on the others if it's tied, or is passed up twice.
-      if counted.is_tied(variable)
-          or rule.head.terms.count(other => other == term) > 1
-          or counted.votes.tallies[variable].penalty(value) == 0 {
-        _ = counted.votes.add(variable, tally.single(value))
-      }
+    for slot, wanted in asked[id] {
+      if wanted is some(value) { counted.ask_for(rule.head, slot, value) }
     }
 
     values.push(counted.winners(rule))

@@ -128,6 +128,8 @@ pub fn Tie.without(self, variable: Size) -> Tie {
 
 // Splits each case into one for each value that the variable could have.
 pub fn Tie.settled(self, variable: Size, values: [Size]) -> Tie {
+  claim result.size() == @size()
+
   Tie {
     cases: @cases.flat_map(case => values.map(value => {
       var settled = copy case
@@ -157,7 +159,7 @@ pub fn Tie.pruned(self) -> Tie {
   claim every values: [Size] { result.penalty(values) == @penalty(values) }
 
   var kept = List<Priced<Votes>>()
-  sorted = @cases.sorted_by(case => case.cost)
+  sorted = Set.of(@cases).keys().sorted_by(case => case.cost)
   for at, case in sorted {
     invariant every rival in kept { @cases.has(rival) }
     invariant every values: [Size] {
