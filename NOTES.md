@@ -1,9 +1,9 @@
 # Notes
 
 ## Open questions about the spec
-1. Should a correction join two words if that would get it refused? Say that `d'` joins the next word,
-   but `d'or` is listed too, as an adjective. Then "Il parle d'or." isn't cut, and isn't accepted where
-   `d'` `or` would be. Rule 10 comes first, so just that space stays: "Il parle d' or."
+1. What if two `=` lines give the same new first word, and only one has my word with its capital? Each
+   line is taken by itself. So with `= K s` and `= k s`, and `S` listed too, "K of delay" gives both
+   "s of delay" and "S of delay", in the order of those lines.
 
 ## Rules that must always hold
 1. In an accepted reading, each variable has one value throughout its rule.
@@ -32,7 +32,9 @@
 12. Adding `=` lines to a grammar never changes how a sentence is split or parsed.
 13. A text with no unknown words is split and parsed just the same after I add `+` lines.
 14. A text that's cut gets just the outcome that it would with a space at each cut.
-15. A grammar with no `+` line gives every answer as it did before there were such lines, and as fast.
+15. A grammar with no `+` line gives every answer as it did before there were such lines, and as fast,
+    apart from which of the readings that tie is shown, and README.md's two rules for capitals.
+16. An answer never comes sooner by giving up early, or by settling for more clashes or swaps.
 
 ## Other rules
 - One broken agreement is one feature of one part that differs from what its rule has for it. So in
@@ -86,11 +88,14 @@
 - A numeral that only `<number>` covers counts as not listed, so `= 1 2` is refused until both have
   entries of their own.
 - A typed word that finds several listed words, as a first "Sie" finds `Sie` and `sie`, has the `=`
-  lines of them all, in the word list's order. A new word is spelled as on the first that has it.
+  lines of them all, in the word list's order. A new word is spelled as on the first that has it,
+  apart from its capital.
 - Corrections are told apart by their words. So a last word's forms `in` and `in.` can make two
   corrections with one text.
 - A first word begins with a capital even if opening marks or apostrophes come before it, as in "'Tis".
-  A new word's `i` becomes `I`, and never Turkish `İ`.
+  That goes for its `İ` too, which may be typed as `I` and a combining dot. Only a plain `i` takes
+  that dot, so `î` becomes `Î`.
+- A line has my word with its capital even if a final mark was dropped to find it there.
 - A correction's text keeps the invisible characters that I typed, apart from those inside a swapped word.
 - A swapped last word's own `.`, `!` or `?` goes with it if another final mark follows, so "in.?"
   becomes "kg?". It stays if the split has it as a word too, or if it was dropped to find the form, so
@@ -108,3 +113,5 @@
   "L'hommes" becomes "Les hommes".
 - A correction loses every kind of space after a joining word, even before a mark that's a word. It
   keeps the space before a final mark that's dropped. Where a space has to stay, it's as I typed it.
+- It has to stay if the joined words would be refused. With `d'or` listed too, as an adjective, a
+  correction is "Il parle d' or."

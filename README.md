@@ -185,8 +185,8 @@ just the second. `grammar.correct_words(words, most, keep)` takes your own split
 - You get only those that swap the fewest words, among those that keep your positions. At the first
   word where two differ, one that leaves it as typed comes first, and then the order of its `=` lines
   decides. A word can be swapped for any that shares a line with it, but lines don't merge.
-- A typed word finds its forms as it finds its entries. A new word is spelled as on its line, and gets
-  your first word's capital unless it then wouldn't be found, as with `mW`.
+- A typed word finds its forms as it finds its entries. A new word is spelled as on its line, and
+  [usually](#capitals) gets your first word's capital.
 - The text keeps your spaces and punctuation. A final `.`, `!` or `?` stays, so "3 in." becomes "3 kg.",
   and "3 kg." becomes "3 in.". For your own split, the text is the words joined by spaces.
 - But there's no space between a joining word and the word after it, even if you typed one. If a joining
@@ -203,22 +203,65 @@ The limits:
   or use a reading that nobody intended, so keep the words that an exercise gives.
 - A numeral has forms only if it's listed by itself, and a lone punctuation mark has none.
 
+### Capitals
+
+If your first word has a capital, a new first word gets one too, unless it then wouldn't be found, as
+with `mW`. The package can't always tell which capital you meant, so it goes by two more rules:
+
+- If the `=` line that gives the new word has your word with its capital, the new word gets no capital
+  where that would spell another listed or quoted word. With `= K kg s`, "K of delay" becomes "s of
+  delay" if `S` is listed too. With `= I we`, "I were." still becomes "We were."
+- If your first word begins with `İ`, the capital of a new word's `i` is `İ`, so "İşçiler geldi."
+  becomes "İşçi geldi." Otherwise it's `I`.
+
+Their limits:
+- If the line has your word only in lower case, the capital is taken to be the sentence's. So "Kg of
+  delay" becomes "S of delay", which looks like siemens. It's accepted since a first `S` also finds `s`,
+  and for that reason `= K s S` gives both "s of delay" and "S of delay".
+- If the line does have your word with its capital, a sentence can lose its own. With `= Sie ihr`, and
+  `Ihr` listed too, "Sie schlaft." becomes "ihr schlaft."
+- Only your `İ` shows that a word is Turkish, so "Evler geldi." becomes "Işçi geldi."
+
 ## Speed
 
 With a small German grammar of four features, a sentence of 20 words takes under a millisecond, and
-one of 300 words with 149 clashes about 30 ms. Time can grow with the cube of a sentence's length, and
-exponentially with the number of features when words and rules are both very ambiguous. A grammar
-that allowed every bracketing took 10 s on 30 random words, each with three entries of four
-features. A list of 3,000 words took 5 s and 2 GB under `L -> W L | W`, so write a long one as
-`L -> L W | W`. Reading a grammar can be exponential too, if many parts of one rule can each be empty
-with different values: 16 such parts took a second. A sentence with three splits is parsed up to three
-times, even by `split`.
+one of 300 words with 149 clashes about 30 ms. test/speed.sh times these and many like them:
 
-Corrections are looked for only when you ask. That takes a parse with every form of every word, which is
-as slow as one of words that have all of those entries, and then a parse to check each correction. Of a
-billion corrections of 119 words, the first three took 1 ms, and the first 100,000 took 14 s. Ten with
-50,000 changes each took 6 s. Under `S -> S "and" S`, time can grow with the fourth power of the length:
-ten took 20 ms for 30 wrong clauses, and 1 s for 100. Each space that's added or kept to get a text accepted
+| A call | Took |
+|-|-|
+| Correcting "C1 to C2 plus C2 to C1", with 170 currencies on one `=` line | 1 ms |
+| Finding 15 clashes in a sum of seven units, where the entry of `plus` has each of seven variables twice | 1 ms |
+| Finding one wrong currency in a sum of 13 rates, where rules give 170 currencies their values | 5 ms |
+| Finding ten clashes in 25 words of German, where rules list up to five adjectives one by one | 0.1 s |
+
+These can still be slow, and only the first needs an ambiguous rule:
+- **Many trees.** Time can grow with the cube of a sentence's length, and for a mistake, exponentially
+  with the number of features. A grammar that allowed every bracketing took 2 s on 30 random words, each
+  with three entries of four features. It took 10 s on 24 with three features of six values, when its
+  left side had each variable twice.
+- **A mistake under a long rule, whose words have many entries.** Time grows with the ways to pick the
+  words' entries, or with the ways to pick the variables' values if those are fewer. A German sentence
+  with six nouns of five adjectives each took 0.3 s, and 30 ms under a recursive rule. One rule for
+  eight words took 3 s, when each had 12 entries of eight features.
+- **A mistake with very many different values, under a variable that's written twice** in an entry or on
+  a left side. A sum of 85 rates that named all 170 currencies took 0.2 s. But where each sum passed up
+  both its first unit and its last, 40 different units took 0.7 s, and 80 took 15 s.
+- **A correction where a phrase can have very many combinations of values.** That counts the values that
+  you typed, those that rules ask of their parts, and those that a correction could use. A sum of 50
+  rates that named 100 currencies took 2 s and 0.7 GB. Where any currency would do in both places of a
+  rate, 170 took 0.3 s, and 500 took 3 s and 0.7 GB. So did 60 in three places.
+- **A long list that's built from the right.** One of 3,000 words took 5 s and 2 GB under `L -> W L | W`, so
+  write it as `L -> L W | W`.
+- **Reading a grammar,** if many parts of one rule can each be empty with different values: 16 such parts
+  took a second.
+
+A sentence with three splits is parsed up to three times, even by `split`.
+
+Corrections are looked for only when you ask. That takes a parse with every form of every word, or a few
+if they bring in values that you didn't type, and then a parse to check each correction. Of a billion
+corrections of 119 words, the first three took 1 ms, and the first 100,000 took 14 s. Ten with 50,000
+changes each took 6 s. Under `S -> S "and" S`, time can grow with the fourth power of the length: ten
+took 20 ms for 30 wrong clauses, and 1 s for 100. Each space that's added or kept to get a text accepted
 costs a few more parses, so a text that needed 1,000 took 4 s.
 
 Nothing is limited, so give sentences or grammars from strangers a CPU limit with `tasks.isolated`.
@@ -239,9 +282,10 @@ that you leave out as one with no value.
   cover its words in order. That it finds every reading, and each just once, is only tested.
 - The arithmetic that counts and numbers readings is exact, and gives none for a count that's too large
   for an Int. That the count as a whole is right, and that `get` gives each reading once, is only tested.
-- In the search for the fewest broken agreements, the cost of adding a part to a rule is right, and
-  the test for dropping a candidate never passes one that could turn out cheaper. That a mistake really has
-  the fewest clashes, and names the right words, is only tested.
+- In the search for the fewest broken agreements, the cost of adding a part to a rule is right, and a
+  candidate is dropped only if, whatever values are chosen in the end, one that was kept is as cheap. How
+  a finished phrase passes up a variable that it has twice is only tested. So is that a mistake really has
+  the fewest clashes, and names the right words.
 - `parse(text)` gives just what `parse_words(split(text))` gives. It accepts a text if any of the splits
   that it tries is accepted, and a tie goes to the earlier split. How it ranks the other outcomes is only
   tested.
@@ -264,7 +308,7 @@ empty rules, entries with variables and repeated rules, and sentences of up to f
 - Each consistent reading is returned once, and the count is right. Under 1% of the sentences have too
   many trees for the model to list, and for those only a few readings are looked at.
 - A mistake has exactly the fewest broken agreements. Each clash names the closest two words or rules
-  that have to agree and don't, and the clashes are in order.
+  that have to agree and don't, and the clashes are in order. That's also tested with four features.
 - A reading shows just the values that its words and rules give it.
 - A sentence that doesn't parse is stuck at the right word, with the right categories expected.
 - A grammar with a circle is refused, and the line is that of a rule in a circle. Any other is
@@ -282,6 +326,8 @@ empty rules, entries with variables and repeated rules, and sentences of up to f
 - A text that's cut gets the same corrections as it would with those spaces, apart from their spacing. A
   correction has a space after a joining word only where it needs one.
 
-A first word's capital is tested for every capital letter, and final marks and invisible characters on
-random word lists. Errors in the notation, the rest of splitting, numerals, accents and unknown words
-are tested by examples.
+A first word's capital is tested for every capital letter, and a correction's for each usual one and on
+random lines of units. Final marks and invisible characters are tested on random word lists, and speed
+on random sums and long rules, each of which has to be answered rightly within two seconds and 1 GB.
+Errors in the notation, the rest of splitting, numerals, accents and unknown words are tested by
+examples.
