@@ -34,6 +34,23 @@ test "a line that has both words gives both, since a first S also finds s" {
   expect corrected(units("= K s S"), "K of delay") == ["s of delay", "S of delay"]
 }
 
+test "each line is taken by itself, in order" {
+  expect corrected(units("k: U[d=kilo]\n= K s\n= k s"), "K of delay")
+    == ["s of delay", "S of delay"]
+  expect corrected(units("k: U[d=kilo]\n= k s\n= K s"), "K of delay")
+    == ["S of delay", "s of delay"]
+}
+
+test "a line has my word with its capital even if a final mark was dropped to find it there" {
+  grammar = Grammar("S -> U[d=time]", "K K.: U[d=heat]\ns: U[d=time]\nS: U[d=cond]\n= K s")
+  expect corrected(grammar, "K.") == ["s."]
+}
+
+test "a sentence loses its capital if the line has my word with it, and it would spell another" {
+  word_list = "Sie: P[n=3]\nihr: P[n=2]\nIhr: Det\nschlaft: V[n=2]\n= Sie ihr"
+  expect corrected(Grammar("S -> P[n=?n] V[n=?n]", word_list), "Sie schlaft.") == ["ihr schlaft."]
+}
+
 test "it's passed on if it spells no other word, or if my word is on the line in lower case" {
   word_list = """
     I: P[n=1]

@@ -121,3 +121,9 @@ test "a space that's needed goes elsewhere than after a joining word, if it can"
 test "a cut stays as it was if its first piece is listed with a mark" {
   expect corrected(articles(`"(d'" "or"`), "x le (d'or") == ["x l'(d'or"]
 }
+
+test "if either of two joins could keep the space, my own split keeps it at the later one" {
+  grammar = articles(`"d'" "or"`, "l'd'or")
+  expect corrected(grammar, "x le d' or") == ["x l' d'or"]
+  expect texts(grammar.correct_words(["x", "le", "d'", "or"], 10)) == ["x l'd' or"]
+}

@@ -57,3 +57,17 @@ test "a line of joining words loads with no warnings, even before its words are 
 test "a line with a colon still lists the word +" {
   expect french("+ plus: Adv").parse("Les hommes dorment + plus") is :accepted(_)
 }
+
+test "a faulty = line is reported before a faulty + line" {
+  expect Grammar("S -> W", "w: W\n+ w\n= w") fails GrammarError {
+    part: :word_list,
+    line: 3,
+    message: "a line of forms needs at least two different words",
+  }
+
+  expect Grammar("S -> W", "w: W\n+ w") fails GrammarError {
+    part: :word_list,
+    line: 2,
+    message: "w can't join, since it doesn't end in an apostrophe",
+  }
+}
