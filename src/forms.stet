@@ -2,8 +2,8 @@
 // look at them.
 
 import ./grammar { any_number, word_key }
+import ./marks { is_mark }
 import ./notation { FormLine, GrammarError }
-import ./sentence
 
 pub type Forms {
   lines: List<List<Text>> = [],
@@ -34,7 +34,7 @@ pub fn of_lines(lines: [FormLine], is_listed: fn(Str) -> Bool) -> Forms fails Gr
 fn fault_in(keys: Set<Text>, is_listed: fn(Str) -> Bool) -> Text? {
   if keys.size < 2 { return "a line of forms needs at least two different words" }
   for key in keys {
-    if key == any_number or sentence.is_mark(key) { return "{key} can't be a form of a word" }
+    if key == any_number or is_mark(key) { return "{key} can't be a form of a word" }
     if not is_listed(key) { return "{key} is neither listed nor quoted in a rule" }
   }
 

@@ -1,8 +1,9 @@
 // Writes a correction into the text that was typed, and leaves the rest of that text as it was.
 
 import unicode
+import ./marks { end_marks }
 import ./notation { is_invisible, visible }
-import ./sentence { Form, end_marks }
+import ./sentence { Form }
 
 // A word or a mark, with the spaces and invisible characters that come before it. If it's
 // joined to the word before it, those spaces are written only if the text needs them.
