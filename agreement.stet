@@ -17,6 +17,7 @@ import ./src/clashes
 import ./src/corrections
 import ./src/forest { Forest }
 import ./src/grammar
+import ./src/lookup
 import ./src/notation
 import ./src/reading
 import ./src/search
@@ -135,7 +136,7 @@ pub fn Grammar.parse_words(self, words: [Text]) -> Outcome {
   claim if corrections.accepts(@compiled.value, words) returns true { result is :accepted(_) }
   claim if corrections.is_mistake(@compiled.value, words) returns true { result is :mistake(_) }
 
-  entries = sentence.look_up(@compiled.value, words)
+  entries = lookup.look_up(@compiled.value, words)
   var unknown = List<UnknownWord>()
   for position, text in words {
     if entries[position].is_empty() { unknown.push(UnknownWord { position, text }) }

@@ -4,7 +4,9 @@ import ./bindings { Bindings }
 import ./chart { NoContext }
 import ./grammar { Grammar }
 import ./layout { Layout }
-import ./sentence { Form }
+import ./forms { Form }
+import ./lookup { look_up }
+import ./sentence
 import ./shape
 import ./swaps
 
@@ -32,7 +34,7 @@ pub fn find(
   if not is_mistake(grammar, words) { return [] }
 
   forms = free_forms(grammar, words, keep)
-  choices = swaps.fewest(grammar, sentence.look_up(grammar, words), forms, most)
+  choices = swaps.fewest(grammar, look_up(grammar, words), forms, most)
   typed = text.map(whole => Layout(whole, words, sentence.cuts(grammar, whole)))
   choices.map(choice => {
     chosen = choice.map(swap => (swap.position, copy forms[swap.position][swap.form]))
@@ -46,12 +48,12 @@ fn free_forms(grammar: Grammar, words: [Text], keep: [Int]) -> List<List<Form>> 
     if 0 <= position < result.size { result[position].is_empty() }
   }
 
-  var forms = sentence.look_up_forms(grammar, words)
+  var free = forms.of_words(grammar, words)
   for position in keep {
-    if 0 <= position < forms.size { forms[position].clear() }
+    if 0 <= position < free.size { free[position].clear() }
   }
 
-  forms
+  free
 }
 
 // Whether no word was added or dropped, and those at the kept positions are as they were typed.
@@ -63,7 +65,7 @@ pub spec fn keeps(words: [Text], typed: [Text], keep: [Int]) -> Bool {
 
 // A swap can change a word's category, so it could also mend a sentence that isn't a mistake.
 pub fn is_mistake(grammar: Grammar, words: [Text]) -> Bool {
-  entries = sentence.look_up(grammar, words)
+  entries = look_up(grammar, words)
   entries.all(its_entries => not its_entries.is_empty())
     and not accepts(grammar, words)
     and shape.find_stuck(grammar, entries) is none
@@ -71,7 +73,7 @@ pub fn is_mistake(grammar: Grammar, words: [Text]) -> Bool {
 
 // This is quicker than parsing, which would go on to explain a mistake.
 pub fn accepts(grammar: Grammar, words: [Text]) -> Bool {
-  entries = sentence.look_up(grammar, words)
+  entries = look_up(grammar, words)
   entries.all(its_entries => not its_entries.is_empty())
     and not chart.parse<Bindings>(grammar, entries, :all, NoContext {}).sentences.is_empty()
 }

@@ -123,9 +123,11 @@ pub fn Grammar.new(rules_text: Str, word_list: Str) -> Grammar fails GrammarErro
 }
 
 // Returns the rules that are a word's entries.
-pub fn Grammar.entries_of(self, word: Str) -> List<Size> {
-  listed = @entries.get(word_key(word)) else []
-  if not is_numeral(word) { return listed }
+pub fn Grammar.entries_of(self, word: Str) -> List<Size> { @entries_of_key(word_key(word)) }
+
+pub fn Grammar.entries_of_key(self, key: Str) -> List<Size> {
+  listed = @entries.get(key) else []
+  if not is_numeral(key) { return listed }
 
   // A numeral's own entry replaces the general ones of that category, so that 1 can be singular.
   categories = listed.map(id => @rules[id].head.category)
@@ -133,7 +135,10 @@ pub fn Grammar.entries_of(self, word: Str) -> List<Size> {
 }
 
 // Words are the same if their keys are, however their accents and apostrophes were typed.
-pub fn word_key(word: Str) -> Text { unicode.nfc(word).replace("’", "'").replace("‘", "'") }
+pub fn word_key(word: Str) -> Text {
+  key = unicode.nfc(word)
+  if key.chars.any(c => c is '’' | '‘') { key.replace("’", "'").replace("‘", "'") } else { key }
+}
 
 // A quoted word is one category however it's typed, and has the name that it was first given.
 fn category_key(symbol: notation.Symbol) -> Text {

@@ -3,7 +3,7 @@
 import unicode
 import ./marks { end_marks }
 import ./notation { is_invisible, visible }
-import ./sentence { Form }
+import ./forms { Form }
 
 // A word or a mark, with the spaces and invisible characters that come before it. If it's
 // joined to the word before it, those spaces are written only if the text needs them.

@@ -1,8 +1,8 @@
-// Splits a sentence as a person would write it into words, and looks those up.
+// Splits a sentence as a person would write it into words.
 
 import unicode
-import ./capitals { begins_with_capital, capitalized, lower_case_forms }
-import ./grammar { Grammar, push_entry, word_key }
+import ./grammar { Grammar }
+import ./lookup { Place, is_dropped_at_end, is_known }
 import ./marks { closing_marks, end_marks, is_apostrophe, opening_marks }
 import ./notation { visible }
 
@@ -67,8 +67,8 @@ inline fn find_cut(grammar: Grammar, chunk: Str, is_first: Bool) -> Size? {
   front = if ends.size > grammar.longest_word { chunk[..last] } else { chunk }
 
   (start, end) = find_word(grammar, front, is_first)
-  if not entries_at(grammar, front[start..end], is_first).is_empty() { return none }
-  ends.last_where(cut => is_joining(grammar, chunk[start..cut], is_first))
+  if is_known(grammar, front[start..end], Place { is_first }) { return none }
+  ends.last_where(cut => is_joining(grammar, chunk[start..cut], Place { is_first }))
 }
 
 // Returns where the first few apostrophes end.
@@ -87,29 +87,21 @@ pub fn joins(grammar: Grammar, words: [Text]) -> List<Size> {
   var found = List<Size>()
   if grammar.joining_keys.is_empty() { return found }
 
-  seen = words.map(word => visible(word))
-  first = seen.find_where(word => not opening_marks.has(word))
-  for at in 1..words.size {
-    if is_joining(grammar, seen[at - 1], is_first: at - 1 == first) { found.push(at) }
+  for at, word in lookup.in_places(words) {
+    if at + 1 < words.size and is_joining(grammar, word.text, word.place) { found.push(at + 1) }
   }
 
   found
 }
 
-fn is_joining(grammar: Grammar, word: Str, is_first: Bool) -> Bool {
-  key = word_key(word)
-  grammar.joining_keys.has(key)
-    or (is_first and lower_case_forms(key).any(form => grammar.joining_keys.has(form)))
-}
-
-fn is_dropped_at_end(grammar: Grammar, mark: Str) -> Bool {
-  end_marks.has(mark) and grammar.entries_of(mark).is_empty()
+fn is_joining(grammar: Grammar, word: Str, place: Place) -> Bool {
+  lookup.listed_words(grammar, word, place).any(listed => grammar.joining_keys.has(listed.key))
 }
 
 // Returns where the word starts and ends among the marks around it. It keeps as many of them as
 // it's listed with.
 fn find_word(grammar: Grammar, chunk: Str, is_first: Bool) -> (Int, Int) {
-  if not entries_at(grammar, chunk, is_first).is_empty() { return (0, chunk.size) }
+  if is_known(grammar, chunk, Place { is_first }) { return (0, chunk.size) }
 
   var starts: List<Int> = [0], rest = chunk
   while opening_marks.first_where(mark => rest != mark and rest.starts_with(mark)) is some(mark) {
@@ -128,109 +120,9 @@ fn find_word(grammar: Grammar, chunk: Str, is_first: Bool) -> (Int, Int) {
   // tried.
   for start in starts.last_items(grammar.longest_word + 1) {
     for end in ends.last_items(grammar.longest_word + 1) {
-      if not entries_at(grammar, chunk[start..end], is_first).is_empty() { return (start, end) }
+      if is_known(grammar, chunk[start..end], Place { is_first }) { return (start, end) }
     }
   }
 
   (innermost, innermost + rest.size)
-}
-
-// Returns each word's entries.
-pub fn look_up(grammar: Grammar, words: [Text]) -> List<List<Size>> {
-  seen = words.map(word => visible(word))
-  first = seen.find_where(word => not opening_marks.has(word))
-  List.filled_by(words.size, at => entries_in(grammar, seen[at], place_of(at, first, words.size)))
-}
-
-// A word's entries depend on whether it's the first after any opening marks, or the last.
-data Place { is_first: Bool, is_last: Bool }
-
-fn place_of(position: Size, first: Int?, word_count: Size) -> Place {
-  Place { is_first: position == first, is_last: position == word_count - 1 }
-}
-
-fn entries_in(grammar: Grammar, word: Str, place: Place) -> List<Size> {
-  if place.is_last {
-    entries_at_end(grammar, word, place.is_first)
-  } else {
-    entries_at(grammar, word, place.is_first)
-  }
-}
-
-// A word that can be swapped in, as it would be written there and with the entries that it would
-// have. `dropped` has any final marks that were taken off the typed word to find it.
-pub data Form { word: Text, entries: List<Size>, dropped: Text }
-
-// Returns each word's other forms, in the order of its `=` lines.
-pub fn look_up_forms(grammar: Grammar, words: [Text]) -> List<List<Form>> {
-  seen = words.map(word => visible(word))
-  first = seen.find_where(word => not opening_marks.has(word))
-  List.filled_by(words.size, at => forms_in(grammar, seen[at], place_of(at, first, words.size)))
-}
-
-fn forms_in(grammar: Grammar, typed: Str, place: Place) -> List<Form> {
-  key = word_key(typed)
-  keys = keys_in(grammar, key, place)
-  needs_capital = place.is_first and begins_with_capital(key)
-
-  var forms = List<Form>(), taken = Set.of([key])
-  for (line, found_by) in grammar.forms.of_keys(keys.map(((each, _)) => copy each)) {
-    // If the line has the typed word with its capital, that may just be how it's spelled, as K is.
-    has_own_capital = found_by.any(at => begins_with_capital(keys[at].0))
-    for listed in line {
-      var word = if needs_capital { capitalized(listed, like: key) } else { copy listed }
-      if has_own_capital and not grammar.entries_of(word).is_empty() { word = listed }
-      if not taken.add(word_key(word)) { continue }
-
-      dropped = keys[found_by[0]].1
-      forms.push(Form { word, entries: entries_in(grammar, word, place), dropped })
-    }
-  }
-
-  forms
-}
-
-// Returns the keys under which `entries_in` finds a known word, each with the final marks that it
-// drops for that.
-fn keys_in(grammar: Grammar, key: Str, place: Place) -> List<(Text, Text)> {
-  var keys = List<(Text, Text)>(), rest = key
-  loop {
-    dropped: Text = key[rest.size..]
-    keys.push((rest, dropped))
-    if place.is_first {
-      keys.append(lower_case_forms(rest).map(form => (copy form, dropped)))
-    }
-
-    if not place.is_last or not is_dropped_at_end(grammar, rest.last_bytes(1)) { return keys }
-    rest = rest[..rest.size - 1]
-  }
-}
-
-// If the last word is listed with a full stop, that may still be just the sentence's own. So "in."
-// there can be either the unit or the word "in".
-fn entries_at_end(grammar: Grammar, word: Str, is_first: Bool) -> List<Size> {
-  var entries = entries_at(grammar, word, is_first), rest = word
-  if entries.is_empty() { return entries }
-
-  while is_dropped_at_end(grammar, rest.last_bytes(1)) {
-    rest = rest[..rest.size - 1]
-    for entry in entries_at(grammar, rest, is_first) {
-      push_entry(grammar.rules, edit entries, entry)
-    }
-  }
-
-  entries
-}
-
-// The first word may have a capital just because it's first. Anywhere else case matters, as it does
-// in a word with more capitals, since mW and MW are different units.
-fn entries_at(grammar: Grammar, word: Str, is_first: Bool) -> List<Size> {
-  var entries = grammar.entries_of(word)
-  if not is_first { return entries }
-
-  for form in lower_case_forms(word_key(word)) {
-    for entry in grammar.entries_of(form) { push_entry(grammar.rules, edit entries, entry) }
-  }
-
-  entries
 }

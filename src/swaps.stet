@@ -5,7 +5,7 @@
 import ./blurred
 import ./forest
 import ./grammar { Grammar }
-import ./sentence { Form }
+import ./forms { Form }
 
 // The word at this position becomes the form that has this number among its own.
 pub data Swap { position: Size, form: Size }

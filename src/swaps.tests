@@ -1,14 +1,14 @@
-import ./sentence
+import ./lookup { look_up }
 
 // Returns each choice as the words that it gives.
 fn swapped(rules: Str, word_list: Str, text: Str, most: Size = 99) -> List<Text> {
   grammar = Grammar(rules, word_list)
   words: List<Text> = text.words().map(word => Text(word))
-  forms = sentence.look_up_forms(grammar, words)
-  fewest(grammar, sentence.look_up(grammar, words), forms, most).map(swaps => {
+  offered = forms.of_words(grammar, words)
+  fewest(grammar, look_up(grammar, words), offered, most).map(swaps => {
     var changed = copy words
     for swap in swaps {
-      changed[swap.position] = forms[swap.position][swap.form].word
+      changed[swap.position] = offered[swap.position][swap.form].word
     }
 
     changed.join(" ")
