@@ -3,6 +3,7 @@
 import ./bindings { Bindings }
 import ./chart { NoContext }
 import ./grammar { Grammar }
+import ./joining
 import ./layout { Layout }
 import ./forms { Form }
 import ./lookup { look_up }
@@ -115,7 +116,7 @@ fn written(
   as_typed: Layout?,
   chosen: [(Size, Form)],
 ) -> Text? {
-  joins = sentence.joins(grammar, words)
+  joins = joining.joins(grammar, words)
   if as_typed is some(typed) {
     return typed.with_forms(chosen, joins, tried => accepts_text(grammar, tried, words))
   }

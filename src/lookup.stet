@@ -2,7 +2,7 @@
 
 import ./capitals { lower_case_forms }
 import ./grammar { Grammar, push_entry, word_key }
-import ./marks { end_marks, opening_marks }
+import ./marks { closing_marks, end_marks, opening_marks }
 import ./notation { visible }
 
 // What a word stands for depends on whether it's the first after any opening marks, or the last.
@@ -81,4 +81,33 @@ pub fn entries_in(grammar: Grammar, word: Str, place: Place) -> List<Size> {
 // Returns each word's entries.
 pub fn look_up(grammar: Grammar, words: [Text]) -> List<List<Size>> {
   in_places(words).map(word => entries_in(grammar, word.text, word.place))
+}
+
+// Returns where the word starts and ends among the marks around it. It keeps as many of them as
+// it's listed with.
+pub fn find_word(grammar: Grammar, chunk: Str, is_first: Bool) -> (Int, Int) {
+  if is_known(grammar, chunk, Place { is_first }) { return (0, chunk.size) }
+
+  var starts: List<Int> = [0], rest = chunk
+  while opening_marks.first_where(mark => rest != mark and rest.starts_with(mark)) is some(mark) {
+    rest = rest.trim_prefix(mark)
+    starts.push(chunk.size - rest.size)
+  }
+
+  innermost = chunk.size - rest.size
+  var ends: List<Int> = [chunk.size]
+  while closing_marks.first_where(mark => rest != mark and rest.ends_with(mark)) is some(mark) {
+    rest = rest.trim_suffix(mark)
+    ends.push(innermost + rest.size)
+  }
+
+  // No word is listed with more marks than it has bytes, so a long run of marks needn't all be
+  // tried.
+  for start in starts.last_items(grammar.longest_word + 1) {
+    for end in ends.last_items(grammar.longest_word + 1) {
+      if is_known(grammar, chunk[start..end], Place { is_first }) { return (start, end) }
+    }
+  }
+
+  (innermost, innermost + rest.size)
 }
