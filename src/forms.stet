@@ -2,10 +2,8 @@
 // look at them.
 
 import ./capitals { begins_with_capital, capitalized }
-import ./grammar { Grammar, any_number, word_key }
+import ./grammar { Grammar, word_key }
 import ./lookup { Listed, Typed }
-import ./marks { is_mark }
-import ./notation { FormLine, GrammarError }
 
 pub type Forms {
   lines: List<List<Text>> = [],
@@ -14,33 +12,10 @@ pub type Forms {
 
 pub fn Forms.new() -> Forms { Forms {} }
 
-// `is_listed` says whether the word with this key is listed, or quoted in a rule.
-pub fn of_lines(lines: [FormLine], is_listed: fn(Str) -> Bool) -> Forms fails GrammarError {
-  var forms = Forms {}
-  for line in lines {
-    keys = Set.of(line.words.map(word => word_key(word)))
-    if fault_in(keys, is_listed) is some(message) {
-      fail GrammarError { part: :word_list, line: line.line, message }
-    }
-
-    for key in keys {
-      forms.lines_with.get_or_insert(key, []).push(forms.lines.size)
-    }
-
-    forms.lines.push(line.words)
-  }
-
-  forms
-}
-
-fn fault_in(keys: Set<Text>, is_listed: fn(Str) -> Bool) -> Text? {
-  if keys.size < 2 { return "a line of forms needs at least two different words" }
-  for key in keys {
-    if key == any_number or is_mark(key) { return "{key} can't be a form of a word" }
-    if not is_listed(key) { return "{key} is neither listed nor quoted in a rule" }
-  }
-
-  none
+// The keys are those of the line's words.
+pub fn Forms.add_line(edit self, take words: List<Text>, keys: Set<Text>) {
+  for key in keys { @lines_with.get_or_insert(key, []).push(@lines.size) }
+  @lines.push(words)
 }
 
 // A word that can be swapped in, as it would be written there and with the entries that it would

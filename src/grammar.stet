@@ -5,6 +5,7 @@ import ./cycles
 import ./forms { Forms }
 import ./notation { GrammarError }
 import ./slips { Warning }
+import ./word_lines
 
 // A value is a position in the grammar's values, and a variable is one in its rule's variables.
 pub type Term = value(Size) | variable(Size)
@@ -116,8 +117,14 @@ pub fn Grammar.new(rules_text: Str, word_list: Str) -> Grammar fails GrammarErro
   grammar.refuse_undefined_categories()
   grammar.refuse_cycles()
   grammar.set_aside_dead_ends()
-  grammar.forms = forms.of_lines(form_lines, key => grammar.entries.has(key))
-  for line in join_lines { grammar.add_joining_words(line) }
+  for line in form_lines {
+    grammar.forms.add_line(line.words, word_lines.check_forms(grammar, line))
+  }
+
+  for line in join_lines {
+    grammar.joining_keys.add_all(word_lines.check_joining(grammar, line))
+  }
+
   grammar.warnings = slips.find(rules, listings, grammar.unmade_categories())
   grammar
 }
@@ -133,6 +140,9 @@ pub fn Grammar.entries_of_key(self, key: Str) -> List<Size> {
   categories = listed.map(id => @rules[id].head.category)
   listed + @number_entries.filter(id => not categories.has(@rules[id].head.category))
 }
+
+// Says whether the word with this key is listed or quoted. `<number>` lists no numeral.
+pub fn Grammar.lists(self, key: Str) -> Bool { @entries.has(key) }
 
 // Words are the same if their keys are, however their accents and apostrophes were typed.
 pub fn word_key(word: Str) -> Text {
@@ -176,28 +186,6 @@ fn Grammar.add_entry(edit self, word: Str, entry: notation.Symbol) {
 fn Grammar.add_number_entry(edit self, entry: notation.Symbol) {
   id = @add_rule(:entry, entry, [])
   push_entry(@rules, edit @number_entries, id)
-}
-
-fn Grammar.add_joining_words(edit self, line: notation.JoinLine) {
-  keys = line.words.map(word => word_key(word))
-  if @fault_in_joining(keys) is some(message) {
-    fail GrammarError { part: :word_list, line: line.line, message }
-  }
-
-  @joining_keys.extend(keys)
-}
-
-fn Grammar.fault_in_joining(self, keys: [Text]) -> Text? {
-  if keys.is_empty() { return "a line of joining words needs at least one word" }
-  for key in keys {
-    if not key.ends_with("'") {
-      return "{key} can't join, since it doesn't end in an apostrophe"
-    }
-
-    if not @entries.has(key) { return "{key} is neither listed nor quoted in a rule" }
-  }
-
-  none
 }
 
 // Adds to one word's entries, unless it has this one already, whatever its variables are called.
