@@ -13,9 +13,16 @@ data Focus { values: Set<Size>, blur: Size }
 
 fn Focus.blurs(self, term: Term) -> Bool { term is :value(value) and not @values.has(value) }
 
+// `swapped` has each entry that only a swap gives, after the place of its word.
+data Context { focus: Focus, swapped: Set<(Size, Size)> }
+
 data Blurred { bindings: Bindings }
 
 Blurred is Features {
+  fn entry_cost(context: Context, place: Size, entry: Size) -> Int {
+    Int(context.swapped.has((place, entry)))
+  }
+
   fn begin(rule: Rule) -> Blurred { Blurred { bindings: Bindings.begin(rule) } }
 
   fn advance(self, rule: Rule, position: Size, phrase: Blurred) -> Priced<Blurred>? {
@@ -23,7 +30,8 @@ Blurred is Features {
   }
 
   // Only a head has values to blur, since those that a rule asks of its parts are always in focus.
-  fn finish(self, rule: Rule, focus: Focus) -> List<Priced<Blurred>> {
+  fn finish(self, rule: Rule, context: Context) -> List<Priced<Blurred>> {
+    focus = context.focus
     heads = if rule.head.terms.any(term => focus.blurs(term)) {
       terms = rule.head.terms.map(term => if focus.blurs(term) { :value(focus.blur) } else { term })
       @bindings.finish(Rule { ..rule, head: Symbol { ..rule.head, terms } }, NoContext {})
@@ -49,7 +57,7 @@ pub data Cheapest { items: List<Found>, sentences: List<Size> }
 // Finds the consistent trees that use the fewest of the entries in `swapped`, which are among the
 // words' entries. Blurring never makes values clash, so it loses no tree. Once the cheapest trees
 // have no blurred value, they're just those that an exact parse would find.
-pub fn parse(grammar: Grammar, words: [List<Size>], swapped: Set<(Size, Size)>) -> Cheapest {
+pub fn parse(grammar: Grammar, words: [List<Size>], take swapped: Set<(Size, Size)>) -> Cheapest {
   var focus = Focus { values: grammar.asked_for, blur: grammar.values.size }
   for position, entries in words {
     for entry in entries {
@@ -57,16 +65,17 @@ pub fn parse(grammar: Grammar, words: [List<Size>], swapped: Set<(Size, Size)>) 
     }
   }
 
+  var context = Context { focus, swapped }
   loop {
-    rough = focus.parse(grammar, words, swapped)
+    rough = parse_once(grammar, words, context)
     used = rough.rules_used()
-    known = focus.values.size
-    for (_, rule) in used { focus.take_in(grammar.rules[rule]) }
-    if focus.values.size == known { return rough }
+    known = context.focus.values.size
+    for (_, rule) in used { context.focus.take_in(grammar.rules[rule]) }
+    if context.focus.values.size == known { return rough }
 
     // Any real tree that's as cheap is among those, so it needs none of the other entries.
     narrowed = List.filled_by(words.size, at => words[at].filter(entry => used.has((at, entry))))
-    exact = focus.parse(grammar, narrowed, swapped)
+    exact = parse_once(grammar, narrowed, context)
     if exact.cost() == rough.cost() { return exact }
   }
 }
@@ -77,13 +86,8 @@ fn Focus.take_in(edit self, rule: Rule) {
   }
 }
 
-fn Focus.parse(
-  self,
-  grammar: Grammar,
-  words: [List<Size>],
-  swapped: Set<(Size, Size)>,
-) -> Cheapest {
-  Chart { items, sentences, .. } = chart.parse<Blurred>(grammar, words, :all, self, swapped)
+fn parse_once(grammar: Grammar, words: [List<Size>], context: Context) -> Cheapest {
+  Chart { items, sentences, .. } = chart.parse<Blurred>(grammar, words, :all, context)
   Cheapest { items, sentences }
 }
 

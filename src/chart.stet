@@ -11,8 +11,11 @@ import ./patterns { Pattern, Patterns }
 // What is known about a rule's variables while its parts are being found, and then about the
 // features of its head.
 pub trait Features: Key + Copy + Owned {
-  // Whatever `finish` needs to know about the whole sentence.
+  // Whatever it needs to know about the whole sentence.
   type Context: Owned
+
+  // What it costs to use this entry for the word at this place.
+  entry_cost(_context: Self.Context, _place: Size, _entry: Size) -> Int { 0 }
 
   // Nothing is known yet.
   begin(rule: Rule) -> Self
@@ -68,17 +71,16 @@ pub data Chart<F: Features> {
 // sentence, keeps one way for each item, and does as `judge` says.
 pub type Wanted = all | cheapest
 
-// Each word is given as its entries. It costs 1 to use an entry that's in `swapped` with its place.
+// Each word is given as its entries.
 pub fn parse<F: Features>(
   grammar: Grammar,
   words: [List<Size>],
   wanted: Wanted,
   context: F.Context,
-  swapped: Set<(Size, Size)> = Set(),
 ) -> Chart<F> {
   claim result.is_sound(grammar, words, context)
 
-  var parser = Parser<F> { grammar, words, wanted, context, swapped }
+  var parser = Parser<F> { grammar, words, wanted, context }
   parser.run()
   take parser.chart
 }
@@ -86,6 +88,8 @@ pub fn parse<F: Features>(
 // The rules that are waiting for a category at one place in the sentence, and the phrases of it
 // that start there. Whichever of a pair arrives second is combined with the other.
 data Meeting { waiting: List<Size> = [], phrases: List<Size> = [] }
+
+type Side = waiting | phrases
 
 // It's quicker to try this many items than to look them up.
 const few_partners = 16
@@ -95,16 +99,14 @@ type Parser<F: Features> {
   words: [List<Size>],
   wanted: Wanted,
   context: read F.Context,
-  swapped: read Set<(Size, Size)>,
   chart: Chart<F> = Chart<F> {},
   item_ids: Map<Item, Size> = Map(),
   agenda: Heap<(Int, Size)> = Heap(),                  // Each has a cost and an item.
   meetings: Map<(Size, Size), Meeting> = Map(),        // By the place and the category.
   rivals: Map<(Kind, Size, Size), F.Rivals?> = Map(),  // By kind, start and end.
 
-  // The patterns of the items on one side of a meeting, if it has many. The key is the meeting's,
-  // and whether they're its phrases.
-  indexes: Map<(Size, Size, Bool), Patterns> = Map(),
+  // The patterns of the items on one side of a meeting, if it has many.
+  indexes: Map<(Size, Size, Side), Patterns> = Map(),
 
   // A long sentence takes the same few steps very often. The key is the rule, the position in it
   // and the two states, and the value is a cost and a state.
@@ -166,7 +168,7 @@ fn Parser.predict(edit self, place: Size, category: Size) {
   if place == @words.size { return }
   for entry in copy @words[place] {
     if grammar.rules[entry].head.category != category { continue }
-    @begin(entry, place, place + 1, Int(@swapped.has((place, entry))))
+    @begin(entry, place, place + 1, F.entry_cost(@context, place, entry))
   }
 }
 
@@ -213,15 +215,15 @@ fn Parser.partners(edit self, id: Size, place: Size, category: Size) -> List<Siz
     }
   }
 
-  is_waiting = @chart.items[id].item.kind is :partial(_, _)
+  other_side: Side = if @chart.items[id].item.kind is :partial(_, _) { :phrases } else { :waiting }
   meeting = @meetings[(place, category)]
-  others = if is_waiting { meeting.phrases[..] } else { meeting.waiting[..] }
+  others = if other_side is :phrases { meeting.phrases[..] } else { meeting.waiting[..] }
   if others.size <= few_partners { return others }
 
   pattern = @chart.pattern_of(@grammar, id)
   if pattern.all(value => value is none) { return others }
 
-  edit index = @indexes.get_or_insert_by((place, category, is_waiting), () => Patterns())
+  edit index = @indexes.get_or_insert_by((place, category, other_side), () => Patterns())
   for other in others[index.size..] { index.push(@chart.pattern_of(@grammar, other)) }
   index.agreeing_with(pattern).map(at => others[at])
 }
