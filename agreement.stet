@@ -144,7 +144,7 @@ pub fn Grammar.parse_words(self, words: [Text]) -> Outcome {
 
   if not unknown.is_empty() { return :unknown_words(unknown) }
 
-  parsed = chart.parse<Bindings>(@compiled.value, entries, :all, chart.NoContext {})
+  parsed = chart.all_trees<Bindings>(@compiled.value, entries, chart.NoContext {})
   if not parsed.sentences.is_empty() {
     forest = Forest(parsed.items, parsed.sentences)
 

@@ -4,9 +4,8 @@
 part proofs/ballot
 
 import ./candidates { Candidates }
-import ./chart { Features, Priced, Verdict }
+import ./chart { Features, Priced }
 import ./grammar { Rule, Symbol }
-import ./rivals { Rivals }
 import ./tally
 import ./tie { Tie }
 import ./votes { Votes, filled, same_except, same_where_needed }
@@ -80,12 +79,6 @@ pub Ballot is Features {
     }
 
     [Priced { cost, features: offered }]
-  }
-
-  fn judge(self, cost: Int, edit rivals: Rivals?) -> Verdict {
-    if rivals is none { rivals = Rivals() }
-    edit kept = rivals else panic("it was just made")
-    kept.judge(self, cost)
   }
 }
 

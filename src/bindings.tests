@@ -14,7 +14,7 @@ const word_list = """
 fn is_consistent(rules: Str, sentence: Str) -> Bool {
   grammar = Grammar(rules, word_list)
   words = sentence.words().map(word => grammar.entries_of(word))
-  not chart.parse<Bindings>(grammar, words, :all, chart.NoContext {}).sentences.is_empty()
+  not chart.all_trees<Bindings>(grammar, words, chart.NoContext {}).sentences.is_empty()
 }
 
 const clause = "S -> NP[num=?n] V[num=?n]\nNP[num=?n] -> Det[num=?n] N[num=?n]"

@@ -87,7 +87,7 @@ fn Focus.take_in(edit self, rule: Rule) {
 }
 
 fn parse_once(grammar: Grammar, words: [List<Size>], context: Context) -> Cheapest {
-  Chart { items, sentences, .. } = chart.parse<Blurred>(grammar, words, :all, context)
+  Chart { items, sentences, .. } = chart.all_trees<Blurred>(grammar, words, context)
   Cheapest { items, sentences }
 }
 

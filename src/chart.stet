@@ -30,18 +30,9 @@ pub trait Features: Key + Copy + Owned {
   // differ, `advance` has to return none, and needn't be called.
   needs(self, _part: Symbol) -> Pattern { [] }
   offers(self) -> Pattern { [] }
-
-  // What's known of the items that were kept with one kind, start and end.
-  type Rivals: Owned = NoContext
-
-  // Says what to do with an item that has these features and this cost. It has no rivals if it's
-  // the first.
-  judge(self, _cost: Int, edit _rivals: Self.Rivals?) -> Verdict { :keep }
 }
 
-// An item is dropped if its rivals are always as good.
-pub type Verdict = keep | drop | give_up
-
+// The context of a Features type that needs none.
 pub data NoContext {}
 
 // The cost is the number of agreements that a step breaks.
@@ -64,24 +55,33 @@ pub data Chart<F: Features> {
   items: List<Found> = [],
   states: Set<F> = Set(),
   sentences: List<Size> = [],
-  gave_up_at: F? = none,
 }
 
-// `all` finds every way to make a sentence at the least cost. `cheapest` stops at the first
-// sentence, keeps one way for each item, and does as `judge` says.
-pub type Wanted = all | cheapest
-
-// Each word is given as its entries.
-pub fn parse<F: Features>(
+// Finds every way to make a sentence at the least cost. Each word is given as its entries.
+pub fn all_trees<F: Features>(
   grammar: Grammar,
   words: [List<Size>],
-  wanted: Wanted,
   context: F.Context,
 ) -> Chart<F> {
   claim result.is_sound(grammar, words, context)
 
-  var parser = Parser<F> { grammar, words, wanted, context }
-  parser.run()
+  var parser = Parser<F> { grammar, words, context, keeps_every_way: true }
+  parser.find_all_sentences()
+  take parser.chart
+}
+
+// Finds one way to make a sentence at the least cost. Each item is shown to `is_useful` with its
+// features, cheapest first, and nothing is made from one that it turns down.
+pub fn first_tree<F: Features, E>(
+  grammar: Grammar,
+  words: [List<Size>],
+  context: F.Context,
+  is_useful: fn(Found, F) -> Bool fails E,
+) -> Chart<F> fails E {
+  claim if succeeds { result.is_sound(grammar, words, context) }
+
+  var parser = Parser<F> { grammar, words, context, keeps_every_way: false }
+  parser.find_first_sentence(is_useful)
   take parser.chart
 }
 
@@ -97,13 +97,12 @@ const few_partners = 16
 type Parser<F: Features> {
   grammar: read Grammar,
   words: [List<Size>],
-  wanted: Wanted,
   context: read F.Context,
+  keeps_every_way: Bool,  // If not, an item has just the first way that makes it at its least cost.
   chart: Chart<F> = Chart<F> {},
   item_ids: Map<Item, Size> = Map(),
-  agenda: Heap<(Int, Size)> = Heap(),                  // Each has a cost and an item.
-  meetings: Map<(Size, Size), Meeting> = Map(),        // By the place and the category.
-  rivals: Map<(Kind, Size, Size), F.Rivals?> = Map(),  // By kind, start and end.
+  agenda: Heap<(Int, Size)> = Heap(),            // Each has a cost and an item.
+  meetings: Map<(Size, Size), Meeting> = Map(),  // By the place and the category.
 
   // The patterns of the items on one side of a meeting, if it has many.
   indexes: Map<(Size, Size, Side), Patterns> = Map(),
@@ -113,44 +112,72 @@ type Parser<F: Features> {
   steps: Map<(Size, Size, Size, Size), (Int, Size)?> = Map(),
 }
 
-fn Parser.run(edit self) {
+fn Parser.find_all_sentences(edit self) {
   proved require @is_sound()
   claim @is_sound() and @chart.grew_from(old @chart)
 
   @predict(0, sentence_category)
-  while @agenda.pop((a, b) => a < b) is some((cost, id)) {
+  while @next_item() is some(id) {
     invariant @is_sound() and @chart.grew_from(old @chart)
 
-    if @chart.sentences.first() is some(best) and cost > @chart.items[best].cost { return }
-    if cost > @chart.items[id].cost { continue }  // A cheaper way was found after this was queued.
-
-    item = @chart.items[id].item
-    if @wanted is :cheapest {
-      features = @chart.states.key_at(item.state)
-      match features.judge(
-        cost,
-        edit @rivals.get_or_insert((item.kind, item.start, item.end), none),
-      ) {
-        :keep => {}
-        :drop => continue
-        :give_up => {
-          @chart.gave_up_at = features
-          return
-        }
-      }
+    if @chart.sentences.first() is some(best) and @chart.items[id].cost > @chart.items[best].cost {
+      return
     }
 
-    match item.kind {
-      :partial(rule, position) => @continue_rule(id, rule, position)
-      :phrase(category) => {
-        if category == sentence_category and item.start == 0 and item.end == @words.size {
-          @chart.sentences.push(id)
-          if @wanted is :cheapest { return }
-        }
+    if @is_sentence(id) { @chart.sentences.push(id) }
+    @build_on(id)
+  }
+}
 
-        @meetings[(item.start, category)].phrases.push(id)
-        for partial in @partners(id, item.start, category) { @combine(partial, id) }
-      }
+fn Parser.find_first_sentence<F: Features, E>(edit self, is_useful: fn(Found, F) -> Bool fails E)
+    fails E {
+  proved require @is_sound()
+  claim @is_sound() and @chart.grew_from(old @chart)
+
+  @predict(0, sentence_category)
+  while @next_item() is some(id) {
+    invariant @is_sound() and @chart.grew_from(old @chart)
+
+    found = @chart.items[id]
+    if not is_useful(found, @chart.states.key_at(found.item.state)) { continue }
+    if @is_sentence(id) {
+      @chart.sentences.push(id)
+      return
+    }
+
+    @build_on(id)
+  }
+}
+
+// Takes the cheapest item off the agenda.
+fn Parser.next_item(edit self) -> Size? {
+  proved require @is_sound()
+  claim @is_sound() and identical(@chart, old @chart)
+
+  while @agenda.pop((a, b) => a < b) is some((cost, id)) {
+    // If it costs less now, a cheaper way was found after this was queued.
+    if cost <= @chart.items[id].cost { return id }
+  }
+
+  none
+}
+
+fn Parser.is_sentence(self, id: Size) -> Bool {
+  item = @chart.items[id].item
+  item.kind == :phrase(sentence_category) and item.start == 0 and item.end == @words.size
+}
+
+// Adds the items that can be made from this one and those that came before it.
+fn Parser.build_on(edit self, id: Size) {
+  proved require @is_sound()
+  claim @is_sound() and @chart.grew_from(old @chart)
+
+  item = @chart.items[id].item
+  match item.kind {
+    :partial(rule, position) => @continue_rule(id, rule, position)
+    :phrase(category) => {
+      @meetings[(item.start, category)].phrases.push(id)
+      for partial in @partners(id, item.start, category) { @combine(partial, id) }
     }
   }
 }
@@ -290,7 +317,7 @@ fn Parser.add(edit self, item: Item, cost: Int, way: Way) {
   } else if cost < @chart.items[id].cost {
     @chart.items[id] = Found { item, cost, ways: [way] }
   } else {
-    if cost == @chart.items[id].cost and @wanted is :all { @chart.items[id].ways.push(way) }
+    if cost == @chart.items[id].cost and @keeps_every_way { @chart.items[id].ways.push(way) }
     return
   }
 

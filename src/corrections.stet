@@ -76,7 +76,7 @@ pub fn is_mistake(grammar: Grammar, words: [Text]) -> Bool {
 pub fn accepts(grammar: Grammar, words: [Text]) -> Bool {
   entries = look_up(grammar, words)
   entries.all(its_entries => not its_entries.is_empty())
-    and not chart.parse<Bindings>(grammar, entries, :all, NoContext {}).sentences.is_empty()
+    and not chart.all_trees<Bindings>(grammar, entries, NoContext {}).sentences.is_empty()
 }
 
 // The text usually has the accepted words as one of its splits, and then it needn't be parsed.

@@ -4,10 +4,9 @@ import ./grammar { Grammar }
 // Returns the binary trees over this many words.
 fn bracketings(size: Size) -> Forest {
   grammar = Grammar("S -> S S", "w: S")
-  parsed = chart.parse<Bindings>(
+  parsed = chart.all_trees<Bindings>(
     grammar,
     List.filled(size, grammar.entries_of("w")),
-    :all,
     chart.NoContext {},
   )
   Forest(parsed.items, parsed.sentences)

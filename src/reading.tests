@@ -15,7 +15,7 @@ fn reading_of(sentence: Str) -> Reading {
   grammar = Grammar(rules, word_list)
   words = sentence.words().map(word => Text(word))
   entries = words.map(word => grammar.entries_of(word))
-  parsed = chart.parse<Bindings>(grammar, entries, :all, chart.NoContext {})
+  parsed = chart.all_trees<Bindings>(grammar, entries, chart.NoContext {})
   tree = Forest(parsed.items, parsed.sentences).tree(0) else panic("no tree")
   with_values(grammar, words, tree, checked.consistent(grammar, entries, tree).values)
 }

@@ -1,7 +1,7 @@
 // The items that the search has kept for one run of words, and the test for dropping another.
 
 import ./ballot { Ballot, total_penalty }
-import ./chart { Priced, Verdict }
+import ./chart { Priced }
 import ./least_costs { LeastCosts }
 import ./tie { Tie }
 import ./votes { Votes, cost_in }
@@ -15,6 +15,10 @@ type Group { ties: List<Tie>, kept: List<Priced<Votes>> = [], least: LeastCosts?
   claim if @least is some(least) { is_reached(least, @kept) }
 
 pub fn Rivals.new() -> Rivals { Rivals {} }
+
+// An item is dropped if its rivals are always as good. `split_ties` asks for the search to start
+// again, with ties of this item's size split into their cases.
+pub type Verdict = keep | drop | split_ties
 
 // A step with ties takes about this many times as long as one without.
 const tie_slowness = 16
@@ -60,7 +64,7 @@ pub fn Rivals.judge(edit self, item: Ballot, cost: Int) -> Verdict {
 
   // Ambiguous words can give ties in far more ways than those have cases.
   if not item.ties.is_empty() and item.case_count() <= tie_slowness * (@groups.size - 1) {
-    :give_up
+    :split_ties
   } else {
     :keep
   }

@@ -2,10 +2,11 @@
 
 import ./ballot { Ballot }
 import ./candidates
-import ./chart { Chart }
+import ./chart { Chart, Kind }
 import ./forest { Forest, Use }
 import ./grammar { Grammar }
 import ./links { Values }
+import ./rivals { Rivals }
 
 // A tree, and values for its variables that break this many of its links.
 pub data Closest { tree: List<Use>, values: Values, broken: Int }
@@ -19,15 +20,32 @@ pub fn closest(grammar: Grammar, words: [List<Size>]) -> Closest? {
   Closest { tree, values: elect(grammar, tree, offers), broken }
 }
 
-// If the search gives up, since it has more ties than they have cases, it starts again with ties of
-// that size split.
+// Some words had ties in so many ways that it's quicker to try their cases one by one.
+data TooManyTies { case_count: Int }
+
+// It first keeps all ties whole. Each time that there are too many, it starts again with more of
+// them split. That changes how long it takes, but not how few agreements its tree breaks.
 fn parse(grammar: Grammar, words: [List<Size>]) -> Chart<Ballot> {
   var context = ballot.Context { candidates: candidates.for_sentence(grammar, words) }
   loop {
-    parsed = chart.parse<Ballot>(grammar, words, :cheapest, context)
-    crowded = parsed.gave_up_at else return parsed
-    context.most_split = max(crowded.case_count(), 2 * context.most_split)
+    return parse_once(grammar, words, context) catch TooManyTies(ties) {
+      context.most_split = max(ties.case_count, 2 * context.most_split)
+      continue
+    }
   }
+}
+
+fn parse_once(grammar: Grammar, words: [List<Size>], context: ballot.Context) -> Chart<Ballot> {
+  var rivals = Map<(Kind, Size, Size), Rivals>()  // By kind, start and end.
+  chart.first_tree<Ballot>(grammar, words, context, (found, features) => {
+    edit its_rivals =
+      rivals.get_or_insert((found.item.kind, found.item.start, found.item.end), Rivals())
+    match its_rivals.judge(features, found.cost) {
+      :keep => true
+      :drop => false
+      :split_ties => fail TooManyTies { case_count: features.case_count() }
+    }
+  })
 }
 
 // Gives the variables their values, from the root down. A phrase goes along with its parent

@@ -28,7 +28,7 @@ Ignored is Features {
 
 // Returns none if the words make a sentence.
 pub fn find_stuck(grammar: Grammar, words: [List<Size>]) -> Stuck? {
-  parsed = chart.parse<Ignored>(grammar, words, :cheapest, NoContext {})
+  parsed = chart.first_tree<Ignored>(grammar, words, NoContext {}, (_, _) => true)
   if not parsed.sentences.is_empty() { return none }
 
   // There are no items if no rule for a sentence can ever be finished.
