@@ -47,6 +47,8 @@ pub Ballot is Features {
       }
     }
 
+    // This is only for speed. The general way makes a tie of each variable to forget it, and most
+    // grammars have no other ties.
     if @ties.is_empty() and phrase.ties.is_empty() {
       next = @votes.advance(rule, position, phrase.votes)
       return Priced { cost: next.cost, features: Ballot { votes: next.features } }
@@ -58,28 +60,41 @@ pub Ballot is Features {
   }
 
   fn finish(self, rule: Rule, context: Context) -> List<Priced<Ballot>> {
-    // Ties that share one of the head's variables are made one, which takes in its votes too.
-    var gathered = copy self
-    for slot, term in rule.head.terms {
-      :variable(variable) = term else continue
-      if rule.head.terms[..slot].has(term) { continue }
-
-      values = context.candidates.values[rule.head.category][slot]
-      is_repeated = rule.head.terms[slot + 1..].has(term) and not values.is_empty()
-      if not is_repeated and not gathered.is_tied(variable) { continue }
-
-      taken = gathered.take_out(variable)
-      gathered.ties.push(if is_repeated { taken.settled(variable, values) } else { taken })
+    offered = @gathered_for(rule.head, context.candidates).offer(rule.head)
+    if not offered.features.ties.is_empty()
+        and offered.features.case_count() <= context.most_split {
+      return offered.features.split(offered.cost)
     }
 
-    var offered = Ballot { votes: gathered.votes.offer(rule.head) }, cost = 0
-    for each in gathered.ties { cost += offered.add(each.offer(rule.head)) }
-    if not offered.ties.is_empty() and offered.case_count() <= context.most_split {
-      return offered.split(cost)
-    }
-
-    [Priced { cost, features: offered }]
+    [offered]
   }
+}
+
+// Returns the ballot with each of the head's variables in just one place, which is its tally or one
+// tie. A variable that the head has twice is settled, so that both features offer the same value.
+fn Ballot.gathered_for(take self, head: Symbol, candidates: Candidates) -> Ballot {
+  for slot, term in head.terms {
+    :variable(variable) = term else continue
+    if head.terms[..slot].has(term) { continue }
+
+    values = candidates.values[head.category][slot]
+    if head.terms[slot + 1..].has(term) and not values.is_empty() {
+      gathered = @take_out(variable)
+      @ties.push(gathered.settled(variable, values))
+    } else if @is_tied(variable) {
+      gathered = @take_out(variable)
+      @ties.push(gathered)
+    }
+  }
+
+  self
+}
+
+// Turns a gathered ballot on a rule's variables into one on the features of its head.
+fn Ballot.offer(self, head: Symbol) -> Priced<Ballot> {
+  var offered = Ballot { votes: @votes.offer(head) }, cost = 0
+  for each in @ties { cost += offered.add(each.offer(head)) }
+  Priced { cost, features: offered }
 }
 
 // Returns a limit on what any values can cost in the other ties beyond what they cost in its own.

@@ -150,7 +150,7 @@ fn Parser.find_first_sentence<F: Features, E>(edit self, is_useful: fn(Found, F)
 }
 
 // Takes the cheapest item off the agenda.
-fn Parser.next_item(edit self) -> Size? {
+inline fn Parser.next_item(edit self) -> Size? {
   proved require @is_sound()
   claim @is_sound() and identical(@chart, old @chart)
 
@@ -162,7 +162,7 @@ fn Parser.next_item(edit self) -> Size? {
   none
 }
 
-fn Parser.is_sentence(self, id: Size) -> Bool {
+inline fn Parser.is_sentence(self, id: Size) -> Bool {
   item = @chart.items[id].item
   item.kind == :phrase(sentence_category) and item.start == 0 and item.end == @words.size
 }

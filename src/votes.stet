@@ -74,9 +74,12 @@ pub fn Votes.advance(self, rule: Rule, position: Size, phrase: Votes) -> Priced<
   Priced { cost, features: next }
 }
 
-// Returns the most that any values can cost here beyond what they cost in the other votes.
-pub fn Votes.excess_over(self, other: Votes) -> Int {
-  claim every values: [Size] { @penalty(values) <= other.penalty(values) + result }
+// Returns the most that any values can cost here beyond what they cost in the other votes. It stops
+// counting once that's over the limit.
+pub inline fn Votes.excess_over(self, other: Votes, limit: Int = Int.max_value()) -> Int {
+  claim if result <= limit {
+    every values: [Size] { @penalty(values) <= other.penalty(values) + result }
+  }
 
   var excess = 0
   for at, votes in @tallies {
@@ -85,6 +88,7 @@ pub fn Votes.excess_over(self, other: Votes) -> Int {
     }
 
     excess += votes.excess_over(other.tallies[at])
+    if excess > limit { return excess }
   }
 
   excess
@@ -97,18 +101,8 @@ pub fn can_replace(rival: Priced<Votes>, votes: Votes, cost: Int) -> Bool {
     every values: [Size] { cost_in(rival, values) <= cost + votes.penalty(values) }
   }
 
-  var most = rival.cost
-  for at, its_votes in rival.features.tallies {
-    invariant every values: [Size] {
-      rival.cost + penalty_of(rival.features.tallies, values, at)
-        <= most + penalty_of(votes.tallies, values, at)
-    }
-
-    most += its_votes.excess_over(votes.tallies[at])
-    if most > cost { return false }
-  }
-
-  most <= cost
+  lead = cost - rival.cost
+  rival.features.excess_over(votes, limit: lead) <= lead
 }
 
 // Adds votes for one variable, and returns how many agreements that breaks.
