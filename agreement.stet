@@ -20,7 +20,7 @@ import ./src/grammar
 import ./src/lookup
 import ./src/notation
 import ./src/reading
-import ./src/search
+import ./src/search/search
 import ./src/sentence
 import ./src/shape
 import ./src/slips

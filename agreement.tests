@@ -68,7 +68,7 @@ test "only the consistent readings are counted, when there are too many to list"
   }
 }
 
-test "a tie for the fewest broken agreements is settled the same way each time" {
+test "a draw for the fewest broken agreements is settled the same way each time" {
   shown = List.filled_by(5, _ => {
     :mistake(mistake) =
       outcome_of("this dogs saw the sheep near the sheep") else panic("no mistake")

@@ -4,7 +4,7 @@ import ./forest { Use }
 import ./grammar { Grammar }
 import ./links { Groups, Source }
 import ./reading { Reading }
-import ./search { Closest }
+import ./search/search { Closest }
 
 // A reading with the fewest broken agreements, and a clash for each of those, in the words' order.
 pub data Mistake { reading: Reading, clashes: List<Clash> }

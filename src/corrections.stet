@@ -2,10 +2,10 @@
 
 import ./bindings { Bindings }
 import ./chart { NoContext }
+import ./forms { Form }
 import ./grammar { Grammar }
 import ./joining
 import ./layout { Layout }
-import ./forms { Form }
 import ./lookup { look_up }
 import ./sentence
 import ./shape

@@ -137,7 +137,7 @@ test "a fixed run of sentences gets the best answers, with each kind of them fro
   }
 }
 
-test "the mistake with the fewest clashes is shown, and the earlier split if they tie" {
+test "the mistake with the fewest clashes is shown, and the earlier split in a draw" {
   rule = `S -> A[f=?x, g=?y] B[f=?x, g=?y] | A[f=?x, g=?y] B[f=?x, g=?y] "."`
   words = "a: A[f=1, g=1]\nin.: B[f=2, g=2]"
   expect Grammar(rule, "{words}\nin: B[f=1, g=2]").split("a in.") == ["a", "in", "."]

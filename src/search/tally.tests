@@ -16,7 +16,7 @@ test "the majority wins, whoever votes first" {
   expect [2, 7, 9].map(value => tally.penalty(Size(value))) == [0, 1, 2]
 }
 
-test "a tie is passed up for the rest of the sentence to settle" {
+test "a draw is passed up for the rest of the sentence to settle" {
   offered = poll([1, 1, 2, 2, 3]).0.passed_up()
   expect offered.joined(single(each(1, 2))).1 == 0
   expect offered.joined(single(each(3, 4))).1 == 1

@@ -1,7 +1,7 @@
 // The items that the search has kept for one run of words, and the test for dropping another.
 
+import ../chart { Priced }
 import ./ballot { Ballot, total_penalty }
-import ./chart { Priced }
 import ./least_costs { LeastCosts }
 import ./tie { Tie }
 import ./votes { Votes, cost_in }

@@ -1,11 +1,12 @@
-// Finds the tree with the fewest broken agreements, and the values for its variables.
+// Finds the tree with the fewest broken agreements, and the values for its variables. README.md in
+// this folder says how its files fit together.
 
+import ../chart { Chart, Kind }
+import ../forest { Forest, Use }
+import ../grammar { Grammar }
+import ../links { Values }
 import ./ballot { Ballot }
 import ./candidates
-import ./chart { Chart, Kind }
-import ./forest { Forest, Use }
-import ./grammar { Grammar }
-import ./links { Values }
 import ./rivals { Rivals }
 
 // A tree, and values for its variables that break this many of its links.

@@ -3,9 +3,9 @@
 
 part proofs/ballot
 
+import ../chart { Features, Priced }
+import ../grammar { Rule, Symbol }
 import ./candidates { Candidates }
-import ./chart { Features, Priced }
-import ./grammar { Rule, Symbol }
 import ./tally
 import ./tie { Tie }
 import ./votes { Votes, filled, same_except, same_where_needed }

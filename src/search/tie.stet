@@ -3,8 +3,8 @@
 
 part proofs/tie
 
-import ./chart { Priced }
-import ./grammar { Symbol }
+import ../chart { Priced }
+import ../grammar { Symbol }
 import ./tally { Tally }
 import ./votes { Votes, cost_in, filled, same_except }
 

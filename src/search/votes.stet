@@ -5,8 +5,8 @@
 
 part proofs/votes
 
-import ./chart { Priced }
-import ./grammar { Rule, Symbol, Term, is_needed }
+import ../chart { Priced }
+import ../grammar { Rule, Symbol, Term, is_needed }
 import ./tally { Tally }
 
 // A tally for each of a rule's variables, or for each feature of a phrase.

@@ -2,7 +2,7 @@
 // them all needn't try a gender for a number.
 
 import graph { UnionFind }
-import ./grammar { Grammar, Rule }
+import ../grammar { Grammar, Rule }
 
 // By category and then by feature.
 pub data Candidates { values: List<List<List<Size>>> }
