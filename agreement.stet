@@ -10,11 +10,14 @@
 
 pub module
 
+part src/proofs/quick_tests
+
 import ./src/bindings { Bindings }
-import ./src/chart
+import ./src/chart { Chart }
 import ./src/checked { Consistent }
 import ./src/clashes
 import ./src/corrections
+import ./src/decision
 import ./src/forest { Forest }
 import ./src/grammar
 import ./src/lookup
@@ -68,11 +71,6 @@ pub fn Grammar.parse(self, text: Str) -> Outcome {
     if @parse_words(words) is :accepted(_) { result is :accepted(_) }
   }
 
-  // Corrections check their texts by this quicker test.
-  claim every words in sentence.splits(@compiled.value, text) {
-    if corrections.accepts(@compiled.value, words) returns true { result is :accepted(_) }
-  }
-
   (_, outcome) = @best_of(sentence.splits(@compiled.value, text))
   outcome
 }
@@ -93,16 +91,12 @@ fn Grammar.best_of(self, splits: [List<Text>]) -> (Size, Outcome) {
   // No split does better, and none before it does as well.
   claim every words in splits { rank(result.1) <= rank(@parse_words(words)) }
   claim every words in splits[..result.0] { rank(result.1) < rank(@parse_words(words)) }
-  claim every words in splits {
-    if corrections.accepts(@compiled.value, words) returns true { result.1 is :accepted(_) }
-  }
+
+  // It leaves a split untried only once another is accepted.
+  claim result.1 is :accepted(_) or every words in splits { @parse_words(words) returns _ }
 
   var best: Size = 0, outcome = @parse_words(splits[0])
   for at in 1..splits.size {
-    invariant every words in splits[..at] {
-      if corrections.accepts(@compiled.value, words) returns true { outcome is :accepted(_) }
-    }
-
     if outcome is :accepted(_) { break }
     other = @parse_words(splits[at])
     if rank(other) < rank(outcome) {
@@ -132,30 +126,31 @@ pub fn Grammar.parse_words(self, words: [Text]) -> Outcome {
     shape.find_stuck returned none and checked.is_sentence returned true
   }
 
-  // Corrections use these quicker tests.
-  claim if corrections.accepts(@compiled.value, words) returns true { result is :accepted(_) }
-  claim if corrections.is_mistake(@compiled.value, words) returns true { result is :mistake(_) }
-
   entries = lookup.look_up(@compiled.value, words)
-  var unknown = List<UnknownWord>()
-  for position, text in words {
-    if entries[position].is_empty() { unknown.push(UnknownWord { position, text }) }
+  match take decision.decide(@compiled.value, entries) {
+    :accepted(parsed) => :accepted(@readings_in(parsed, words, entries))
+    :mistake => :mistake(@closest_mistake(words, entries))
+    :no_parse(stuck) => :no_parse(stuck)
+    :unknown_words(positions) =>
+      :unknown_words(positions.map(position => UnknownWord { position, text: words[position] }))
   }
+}
 
-  if not unknown.is_empty() { return :unknown_words(unknown) }
+fn Grammar.readings_in(
+  self,
+  take parsed: Chart<Bindings>,
+  words: [Text],
+  take entries: List<List<Size>>,
+) -> Readings {
+  forest = Forest(parsed.items, parsed.sentences)
 
-  parsed = chart.all_trees<Bindings>(@compiled.value, entries, chart.NoContext {})
-  if not parsed.sentences.is_empty() {
-    forest = Forest(parsed.items, parsed.sentences)
+  // One reading is checked now, so that the outcome is sure even if the caller asks for none.
+  tree = forest.tree(0) else panic("an accepted sentence has a tree")
+  first_tree = checked.consistent(@compiled.value, entries, tree)
+  Readings { compiled: @compiled, words, entries, forest, first_tree }
+}
 
-    // One reading is checked now, so that the outcome is sure even if the caller asks for none.
-    tree = forest.tree(0) else panic("an accepted sentence has a tree")
-    first_tree = checked.consistent(@compiled.value, entries, tree)
-    return :accepted(Readings { compiled: @compiled, words, entries, forest, first_tree })
-  }
-
-  if shape.find_stuck(@compiled.value, entries) is some(stuck) { return :no_parse(stuck) }
-
+fn Grammar.closest_mistake(self, words: [Text], entries: [List<Size>]) -> Mistake {
   closest = search.closest(@compiled.value, entries) else panic("it parses with features ignored")
   if not checked.is_sentence(@compiled.value, entries, closest.tree) {
     panic("a mistake's tree follows the rules")
@@ -165,7 +160,7 @@ pub fn Grammar.parse_words(self, words: [Text]) -> Outcome {
     panic("a sentence with no consistent reading breaks an agreement")
   }
 
-  :mistake(clashes.explain(@compiled.value, words, closest))
+  clashes.explain(@compiled.value, words, closest)
 }
 
 // Returns the first few ways to correct an agreement mistake, by swapping the fewest words for

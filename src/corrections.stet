@@ -1,14 +1,12 @@
 // Offers corrections for an agreement mistake, which swap some of its words for other forms.
 
-import ./bindings { Bindings }
-import ./chart { NoContext }
+import ./decision { accepts, decide }
 import ./forms { Form }
 import ./grammar { Grammar }
 import ./joining
 import ./layout { Layout }
 import ./lookup { look_up }
 import ./sentence
-import ./shape
 import ./swaps
 
 // Positions count words, from 0.
@@ -25,17 +23,20 @@ pub fn find(
   most: Size,
   keep: [Int],
 ) -> List<Correction> {
-  claim result.size <= most and (result.is_empty() or is_mistake(grammar, words))
+  claim result.size <= most
+  claim result.is_empty() or decide(grammar, look_up(grammar, words)) is :mistake
   claim every correction in result {
     accepts(grammar, correction.words)
       and accepts_text(grammar, correction.text, correction.words)
       and keeps(correction.words, words, keep)
   }
 
-  if not is_mistake(grammar, words) { return [] }
+  // A swap can change a word's category, so it could also mend a sentence that isn't a mistake.
+  entries = look_up(grammar, words)
+  if decide(grammar, entries) is not :mistake { return [] }
 
   forms = free_forms(grammar, words, keep)
-  choices = swaps.fewest(grammar, look_up(grammar, words), forms, most)
+  choices = swaps.fewest(grammar, entries, forms, most)
   typed = text.map(whole => Layout(whole, words, sentence.cuts(grammar, whole)))
   choices.map(choice => {
     chosen = choice.map(swap => (swap.position, copy forms[swap.position][swap.form]))
@@ -62,21 +63,6 @@ pub spec fn keeps(words: [Text], typed: [Text], keep: [Int]) -> Bool {
   words.size == typed.size and every position in keep {
     if 0 <= position < typed.size { words[position] == typed[position] }
   }
-}
-
-// A swap can change a word's category, so it could also mend a sentence that isn't a mistake.
-pub fn is_mistake(grammar: Grammar, words: [Text]) -> Bool {
-  entries = look_up(grammar, words)
-  entries.all(its_entries => not its_entries.is_empty())
-    and not accepts(grammar, words)
-    and shape.find_stuck(grammar, entries) is none
-}
-
-// This is quicker than parsing, which would go on to explain a mistake.
-pub fn accepts(grammar: Grammar, words: [Text]) -> Bool {
-  entries = look_up(grammar, words)
-  entries.all(its_entries => not its_entries.is_empty())
-    and not chart.all_trees<Bindings>(grammar, entries, NoContext {}).sentences.is_empty()
 }
 
 // The text usually has the accepted words as one of its splits, and then it needn't be parsed.
