@@ -37,7 +37,7 @@ pub fn find(
 
   forms = free_forms(grammar, words, keep)
   choices = swaps.fewest(grammar, entries, forms, most)
-  typed = text.map(whole => Layout(whole, words, sentence.cuts(grammar, whole)))
+  typed = text.map(whole => layout.of_text(whole, words, sentence.cuts(grammar, whole)))
   choices.map(choice => {
     chosen = choice.map(swap => (swap.position, copy forms[swap.position][swap.form]))
     corrected(grammar, words, typed, chosen)
@@ -90,23 +90,9 @@ fn corrected(
 
   if not accepts(grammar, words) { panic("a correction's words are accepted") }
 
-  text = written(grammar, words, as_typed, chosen) else panic("spaces can set the words apart")
-  if not accepts_text(grammar, text, words) { panic("a correction's text is accepted") }
+  laid_out = if as_typed is some(text) { text.with_forms(chosen) } else { layout.of_words(words) }
+  text = laid_out.with_joins(joining.joins(grammar, words))
+      .accepted_text(tried => accepts_text(grammar, tried, words))
+    else panic("spaces can get a correction's text accepted")
   Correction { changes, words, text }
-}
-
-// Returns the text for a correction's words.
-fn written(
-  grammar: Grammar,
-  words: List<Text>,
-  as_typed: Layout?,
-  chosen: [(Size, Form)],
-) -> Text? {
-  joins = joining.joins(grammar, words)
-  if as_typed is some(typed) {
-    return typed.with_forms(chosen, joins, tried => accepts_text(grammar, tried, words))
-  }
-
-  if joins.is_empty() { return words.join(" ") }
-  layout.of_words(words).with_forms([], joins, tried => accepts_text(grammar, tried, words))
 }

@@ -5,39 +5,59 @@ import ./marks { end_marks }
 import ./notation { is_invisible, visible }
 import ./forms { Form }
 
-// A word or a mark, with the spaces and invisible characters that come before it. If it's
-// joined to the word before it, those spaces are written only if the text needs them.
-data Piece { before: Text, text: Text, is_new: Bool = false, is_joined: Bool = false }
+// A word or a mark, with the spaces and invisible characters that were typed before it.
+data Piece {
+  before: Text,
+  text: Text,
+  follows_cut: Bool = false,  // It's apart from the word before it, though no space was typed.
+  // It follows a joining word, so it gets a space only if the text needs one.
+  is_joined: Bool = false,
+  is_new: Bool = false,  // It was swapped in.
+}
+
+fn Piece.has_space(self) -> Bool { @before.chars.any(c => c.is_space()) }
+
+// A new word that only final marks follow, and the sentence's marks that the old word ended in.
+data Ending { position: Size, marks: Text }
 
 // There's a piece for each word, and then one for each final mark that was dropped. But if the last
 // word is a mark that serves twice, as in `in.` `.`, it has no piece of its own, and `shared_mark`
 // is its position.
-pub type Layout { pieces: List<Piece>, after: Text, shared_mark: Size? }
+pub type Layout {
+  pieces: List<Piece>,
+  after: Text = "",
+  shared_mark: Size? = none,
+  ending: Ending? = none,
+}
 
 // The words have to be one of the text's splits, and `cuts` has the positions that follow its cuts.
-pub fn Layout.new(text: Str, words: [Text], cuts: [Size]) -> Layout {
-  var pieces = List<Piece>(), rest = text
-  loop {
-    (before, next) = unicode.split_prefix_where(rest, c => c.is_space() or is_invisible(c))
-    if next.is_empty() {
-      for position in cuts {
-        pieces[position].before.add(" ")
-        pieces[position].is_joined = true
-      }
-
-      shares_mark = words.last() is some(last)
-        and not (pieces.get(words.size - 1) is some(piece) and visible(piece.text) == last)
-      return Layout {
-        pieces,
-        after: before,
-        shared_mark: if shares_mark { some(words.size - 1) } else { none },
-      }
-    }
-
-    end = end_of_visible(next, words.get(pieces.size)?.size else 1)
-    pieces.push(Piece { before, text: next[..end] })
-    rest = next[end..]
+pub fn of_text(text: Str, words: [Text], cuts: [Size]) -> Layout {
+  var pieces = List<Piece>(), (gap, rest) = split_after_gap(text)
+  while not rest.is_empty() {
+    end = end_of_visible(rest, words.get(pieces.size)?.size else 1)
+    pieces.push(Piece { before: gap, text: rest[..end] })
+    (gap, rest) = split_after_gap(rest[end..])
   }
+
+  for position in cuts {
+    pieces[position].follows_cut = true
+    pieces[position].is_joined = true
+  }
+
+  shared_mark = find_shared_mark(pieces, words)
+  Layout { pieces, after: gap, shared_mark }
+}
+
+fn split_after_gap(text: Str) -> (Str, Str) {
+  unicode.split_prefix_where(text, c => c.is_space() or is_invisible(c))
+}
+
+// Returns the position of the last word, if it has no piece of its own.
+fn find_shared_mark(pieces: [Piece], words: [Text]) -> Size? {
+  last_word = try words.last()
+  position = words.size - 1
+  if pieces.get(position) is some(piece) and visible(piece.text) == last_word { return none }
+  position
 }
 
 // Lays out a caller's own split, with a space between its words.
@@ -47,7 +67,7 @@ pub fn of_words(words: [Text]) -> Layout {
     text: words[at],
   })
 
-  Layout { pieces, after: "", shared_mark: none }
+  Layout { pieces }
 }
 
 // Returns where the first few visible bytes end.
@@ -61,36 +81,23 @@ fn end_of_visible(text: Str, size: Size) -> Size {
   text.size
 }
 
-// Returns the text with these forms at their positions, or none if no spaces get it accepted.
-// `joins` has the positions that follow a joining word, once the forms are in.
-pub fn Layout.with_forms(
-  self,
-  swaps: [(Size, Form)],
-  joins: [Size],
-  is_accepted: fn(Str) -> Bool,
-) -> Text? {
-  var swapped = copy self
+// Puts each form in at its position. The swaps have to be in order.
+pub fn Layout.with_forms(self, swaps: [(Size, Form)]) -> Layout {
+  var swapped = Layout { ..self, ending: @ending_for(swaps) }
   for (position, form) in swaps {
     swapped.pieces[position].text = form.word
     swapped.pieces[position].is_new = true
     if edit swapped.pieces.get(position + 1) is some(next) { next.is_joined = false }
   }
 
-  for position in joins {
-    if position != @shared_mark { swapped.pieces[position].is_joined = true }
-  }
+  swapped
+}
 
-  (last, form) = swaps.last() else return swapped.spaced(is_accepted)
-  if not @pieces[last + 1..].all(piece => end_marks.has(piece.text)) {
-    return swapped.spaced(is_accepted)
-  }
-
-  // The later endings are for a grammar that needs a doubled mark, or has no place for the old
-  // word's own.
-  marked = swapped.with_marks_after(last, @final_marks_in(last, form))
-  marked.undoubled_after(last).spaced(is_accepted)
-    else marked.spaced(is_accepted)
-    else swapped.spaced(is_accepted)
+// Returns none unless the text's last word, apart from final marks, is swapped.
+fn Layout.ending_for(self, swaps: [(Size, Form)]) -> Ending? {
+  (position, form) = try swaps.last()
+  if not @pieces[position + 1..].all(piece => end_marks.has(piece.text)) { return none }
+  Ending { position, marks: @final_marks_in(position, form) }
 }
 
 // Returns the marks at the end of a typed word that are the sentence's, or the sentence's too. Only
@@ -104,6 +111,29 @@ fn Layout.final_marks_in(self, position: Size, form: Form) -> Text {
   } else {
     ""
   }
+}
+
+// `joins` has the positions that follow a joining word.
+pub fn Layout.with_joins(take self, joins: [Size]) -> Layout {
+  for position in joins {
+    if position != @shared_mark { @pieces[position].is_joined = true }
+  }
+
+  self
+}
+
+// Returns the closest text to what was typed that's accepted, or none if no spaces get it accepted.
+pub fn Layout.accepted_text(self, is_accepted: pure fn(Str) -> Bool) -> Text? {
+  claim if result is some(text) { is_accepted(text) }
+
+  ending = @ending else return @spaced(is_accepted)
+
+  // The sentence keeps its marks, and shares them with the new word if it can. A grammar may need
+  // them doubled instead, or have no place for those that the old word ended in.
+  with_marks = @with_marks_after(ending.position, ending.marks)
+  with_marks.undoubled_after(ending.position).spaced(is_accepted)
+    else with_marks.spaced(is_accepted)
+    else @spaced(is_accepted)
 }
 
 fn Layout.with_marks_after(self, position: Size, marks: Str) -> Layout {
@@ -128,7 +158,9 @@ fn Layout.undoubled_after(take self, position: Size) -> Layout {
 // A new word may be listed with a mark that it now touches, as "mar." is, and would take that mark
 // in. Joined words may be read as others too, as `d'` `or` are if "d'or" is listed. So they're all
 // set apart, and then each space that isn't needed is taken out again.
-fn Layout.spaced(self, is_accepted: fn(Str) -> Bool) -> Text? {
+fn Layout.spaced(self, is_accepted: pure fn(Str) -> Bool) -> Text? {
+  claim if result is some(text) { is_accepted(text) }
+
   plain = @text_with(Set())
   if is_accepted(plain) { return plain }
 
@@ -160,7 +192,9 @@ fn Layout.joints(self) -> List<Size> {
 }
 
 fn Layout.touches_previous(self, position: Size) -> Bool {
-  0 < position < @pieces.size and not @pieces[position].before.chars.any(c => c.is_space())
+  0 < position < @pieces.size
+    and not @pieces[position].follows_cut
+    and not @pieces[position].has_space()
 }
 
 // Takes out those of the candidates that the text can do without, and says whether there were any.
@@ -169,8 +203,9 @@ fn Layout.take_out(
   self,
   candidates: [Size],
   edit spaces: Set<Size>,
-  is_accepted: fn(Str) -> Bool,
+  is_accepted: pure fn(Str) -> Bool,
 ) -> Bool {
+  claim identical(spaces, old spaces) or is_accepted(@text_with(spaces))
   decreases candidates.size
 
   if candidates.is_empty() { return false }
@@ -187,13 +222,14 @@ fn Layout.take_out(
   @take_out(candidates[half..], edit spaces, is_accepted) or took_early
 }
 
-// Has a space before each of these pieces, and none before any other that's joined.
+// Has a space before each of these pieces, and at each cut that's no longer joined. It has none
+// before any other piece that's joined.
 fn Layout.text_with(self, spaces: Set<Size>) -> Text {
   var text = ""
   for position, piece in @pieces {
-    if spaces.has(position) {
+    if spaces.has(position) or (piece.follows_cut and not piece.is_joined) {
       text.add(piece.before)
-      if @touches_previous(position) { text.add(" ") }
+      if not piece.has_space() { text.add(" ") }
     } else if piece.is_joined {
       text.add(unicode.words(piece.before).join(""))
     } else {
