@@ -1,10 +1,10 @@
 import agreement { Grammar, Readings }
 import random
-import ./audit
+import ./helpers/audit
 import ./cost_model
 import ./model
 import ./stuck_model
-import ./worlds { World }
+import ./helpers/worlds { World }
 
 type Seen =
   | cyclic
@@ -21,11 +21,7 @@ fn compare(seed: u64) -> List<Seen> {
   var rng = random.new(seed)
   world = worlds.random_world(edit rng)
   written = if seed % 4 == 0 { worlds.with_repeats(world) } else { copy world }
-  grammar = Grammar(worlds.rules_text(written), worlds.word_list_text(written)) catch e {
-    // circles.tests checks that a refusal is deserved.
-    expect e.message.contains("can be made of just itself")
-    return [:cyclic]
-  }
+  grammar = written.grammar() else return [:cyclic]
 
   List.filled_by(
     4,

@@ -2,8 +2,8 @@
 
 import agreement { Grammar }
 import random { Rng }
-import ./outcomes { verdict }
-import ./worlds
+import ./helpers/outcomes { verdict }
+import ./helpers/worlds
 
 const rules = `S -> Pro[per=?p] V[per=?p] "know"`
 const word_list = "I: Pro[per=1]\nhe: Pro[per=3]\ndon't: V[per=1]\ndoesn’t: V[per=3]"

@@ -4,7 +4,7 @@
 import agreement { Grammar }
 import random
 import ./cost_model { Instance, Phrase }
-import ./worlds { Rule, Symbol, World }
+import ./helpers/worlds { Rule, Symbol, World }
 
 fn lines_in_circles(rules: [Rule]) -> List<Int> {
   all = rules.flat_map(rule => cost_model.instances(rule))

@@ -3,11 +3,8 @@
 import agreement { Change, Grammar }
 import random
 import unicode
-import ./prose
-
-fn corrected(grammar: Grammar, text: Str) -> List<Text> {
-  grammar.correct(text, 10).map(correction => copy correction.text)
-}
+import ./helpers/languages { alphabets }
+import ./helpers/outcomes { corrected, texts }
 
 fn units(line: Str) -> Grammar {
   word_list = """
@@ -133,8 +130,7 @@ fn turkish() -> Grammar {
 
 test "a new word's i keeps its dot if my first word's capital has one" {
   expect corrected(turkish(), "{each("İ", "I\u{307}")}şçiler geldi.") == ["İşçi geldi."]
-  expect turkish().correct_words(["İşçiler", "geldi"], 10).map(each => copy each.text)
-    == ["İşçi geldi"]
+  expect texts(turkish().correct_words(["İşçiler", "geldi"], 10)) == ["İşçi geldi"]
 }
 
 test "otherwise the capital of i is I" {
@@ -157,8 +153,7 @@ fn new_beginning(typed: Str, listed: Str, other: Str) -> Text {
 
 // It leaves out second capitals, such as ẞ and the kelvin sign, which a correction never writes.
 fn usual_capitals() -> List<(Char, Char)> {
-  prose.alphabets()
-    .filter(((small, capital)) => capital == unicode.title_char(small) or capital == 'İ')
+  alphabets().filter(((small, capital)) => capital == unicode.title_char(small) or capital == 'İ')
 }
 
 test "a correction never changes a capital that I typed rightly, in any alphabet" {

@@ -1,11 +1,8 @@
 // A correction's text has no space after a joining word, unless it wouldn't be accepted that way.
 
 import agreement { Change, Correction, Grammar }
-import ./join_lines { french }
-
-fn texts(corrections: [Correction]) -> List<Text> { corrections.map(each => copy each.text) }
-
-fn corrected(grammar: Grammar, text: Str) -> List<Text> { texts(grammar.correct(text, 10)) }
+import ./helpers/languages { french }
+import ./helpers/outcomes { corrected, texts }
 
 test "a new joining word joins the next one" {
   expect french().correct("Le homme dort.", 10) == [

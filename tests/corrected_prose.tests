@@ -3,7 +3,7 @@
 
 import agreement { Correction, Grammar }
 import random { Rng }
-import ./worlds
+import ./helpers/worlds
 
 const spellings: List<Text> = [
   "in", "in.", "In", "in!", "in.)", "(in", "on", "on.", "mW", "..", ".)", ".", ".", "!", "(", ")",
@@ -121,10 +121,7 @@ fn compare(seed: u64) -> List<Seen> {
   word_list = worlds.word_list_text(spelled)
     + "{spare.join(" ")}: Spare\n"
     + lines.map(line => "= {line.join(" ")}\n").join("")
-  grammar = Grammar(worlds.rules_text(spelled), word_list) catch e {
-    expect e.message.contains("can be made of just itself")
-    return seen
-  }
+  grammar = worlds.load(worlds.rules_text(spelled), word_list) else return seen
 
   for _ in 0..8 {
     words = worlds.random_sentence(edit rng, world, 5).map(word => copy spelled_as[word])

@@ -1,4 +1,5 @@
 import agreement { Change, Correction, Grammar }
+import ./helpers/outcomes { texts }
 
 fn english() -> Grammar {
   word_list = """
@@ -15,8 +16,6 @@ fn english() -> Grammar {
     """
   Grammar("S -> C | S \"and\" C\nC -> Det[num=?n] N[num=?n] V[num=?n]", word_list)
 }
-
-fn texts(corrections: [Correction]) -> List<Text> { corrections.map(each => copy each.text) }
 
 test "a correction has its changes, its words and its text" {
   expect english().correct("This dog sleep.", 10) == [

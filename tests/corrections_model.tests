@@ -4,7 +4,7 @@
 import agreement { Change, Correction, Grammar }
 import random { Rng }
 import ./cost_model
-import ./worlds { World }
+import ./helpers/worlds { World }
 
 // Returns the word and then its other forms, in order.
 fn choices_for(word: Text, lines: [List<Text>]) -> List<Text> {
@@ -58,10 +58,8 @@ fn compare(seed: u64) -> List<List<Correction>> {
   lines = random_lines(edit rng, world.words())
   forms = lines.map(line => "= {line.join(" ")}\n").join("")
   written = if seed % 4 == 0 { worlds.with_repeats(world) } else { copy world }
-  grammar = Grammar(worlds.rules_text(written), forms + worlds.word_list_text(written)) catch e {
-    expect e.message.contains("can be made of just itself")
-    return seen
-  }
+  grammar =
+    worlds.load(worlds.rules_text(written), forms + worlds.word_list_text(written)) else return seen
 
   for _ in 0..4 {
     typed = worlds.random_sentence(edit rng, world, 5)

@@ -1,7 +1,7 @@
 // An unknown word is cut after a joining word that begins it.
 
 import agreement { Grammar }
-import ./join_lines { french }
+import ./helpers/languages { french }
 
 // Returns the words of an accepted text, with a slash between them.
 fn accepted_words(grammar: Grammar, text: Str) -> Text {

@@ -3,8 +3,8 @@
 
 import agreement { Grammar }
 import random { Rng }
-import ./outcomes { described }
-import ./worlds { World }
+import ./helpers/outcomes { described }
+import ./helpers/worlds { World }
 
 const elisions: List<Text> = ["l'", "d'", "d'l'", "L'", "(l'", "'"]
 const others: List<Text> = ["a", "a.", "l'a", "l'a.", "d'a)", "(a", ".", ".", "(", ")"]
@@ -83,10 +83,7 @@ pub fn random_pair(edit rng: Rng) -> Pair? {
   word_list = worlds.word_list_text(spelled)
     + "{listed.join(" ")}: Spare\n"
     + if forms.size < 2 { "" } else { "= {forms.join(" ")}\n" }
-  plain = Grammar(rules, word_list) catch e {
-    expect e.message.contains("can be made of just itself")
-    return none
-  }
+  plain = try worlds.load(rules, word_list)
 
   grammar = Grammar(rules, "{word_list}+ {joining.join(" ")}")
   Pair { plain, grammar, joining, world, spelled_as }

@@ -4,9 +4,9 @@
 import agreement { Grammar, Outcome, Stuck }
 import random { Rng }
 import ./cost_model
-import ./outcomes { described }
+import ./helpers/outcomes { described }
 import ./stuck_model
-import ./worlds { World }
+import ./helpers/worlds { World }
 
 test "a full stop that the grammar has doesn't turn the last word into an abbreviation" {
   grammar = Grammar(
@@ -99,10 +99,7 @@ fn compare(seed: u64) -> (Int, Verdict)? {
   mark = [".", "!", "?"][rng.below(3)]
   spellings = Map.of_pairs([(roles.marked, "in{mark}"), (roles.bare, "in"), (roles.mark, "{mark}")])
   spelled = worlds.with_spellings(world, word => spellings.get(word) else word)
-  grammar = Grammar(worlds.rules_text(spelled), worlds.word_list_text(spelled)) catch e {
-    expect e.message.contains("can be made of just itself")
-    return none
-  }
+  grammar = try spelled.grammar()
 
   splits = [
     before + [roles.marked],

@@ -3,8 +3,8 @@
 
 import agreement { Grammar, GrammarError }
 import random
-import ./outcomes { described }
-import ./worlds
+import ./helpers/outcomes { described }
+import ./helpers/worlds
 
 fn with_line(line: Str) -> Grammar {
   Grammar(`S -> N "." | N "barks"`, "dog dogs \"12:30\": N\n<number>: N\n{line}")
@@ -59,10 +59,7 @@ test "lines of forms change no split, outcome or warning" (seed: u64) {
   world = worlds.random_world(edit rng)
   spelled = worlds.with_spellings(world, with_marks)
   (rules, word_list) = (worlds.rules_text(spelled), worlds.word_list_text(spelled))
-  plain = Grammar(rules, word_list) catch e {
-    expect e.message.contains("can be made of just itself")
-    return
-  }
+  plain = worlds.load(rules, word_list) else return
 
   forms = world.words().map(word => with_marks(word)).filter(word => word != ".")
   if forms.size < 2 { return }

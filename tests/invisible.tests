@@ -3,8 +3,8 @@
 
 import agreement { Grammar }
 import random { Rng }
-import ./outcomes { verdict }
-import ./worlds
+import ./helpers/outcomes { verdict }
+import ./helpers/worlds
 
 // A soft hyphen, a zero-width space, a word joiner, a byte order mark and the direction marks.
 const unseen: Text = "\u{ad}\u{200b}\u{2060}\u{feff}"

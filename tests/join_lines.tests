@@ -1,29 +1,7 @@
 // A line such as `+ l' d'` is checked as the grammar loads.
 
 import agreement { Grammar, GrammarError }
-
-// The line is the twelfth of the word list.
-pub fn french(line: Str = "+ l'") -> Grammar {
-  rules = """
-    S -> NP[num=?n] V[num=?n] | S Adv
-    NP[num=?n] -> Det[num=?n, sound=?s] N[num=?n, sound=?s]
-    """
-  word_list = """
-    le: Det[num=sg, sound=consonant]
-    l': Det[num=sg, sound=vowel]
-    les: Det[num=pl]
-    homme Italie: N[num=sg, sound=vowel]
-    hommes: N[num=pl, sound=vowel]
-    dort: V[num=sg]
-    dorment: V[num=pl]
-    aujourd'hui: Adv
-    = le l' les
-    = homme hommes
-    = dort dorment
-    {line}
-    """
-  Grammar(rules, word_list)
-}
+import ./helpers/languages { french }
 
 fn error_of(line: Str) -> Text {
   _ = french(line) catch e { return "{e}" }

@@ -1,10 +1,7 @@
 // Answers that may surprise a user, which README.md lists as limits.
 
 import agreement { Grammar, GrammarError, Stuck }
-
-fn corrected(grammar: Grammar, text: Str) -> List<Text> {
-  grammar.correct(text, 10).map(correction => copy correction.text)
-}
+import ./helpers/outcomes { corrected }
 
 // Returns the two words of each clash.
 fn clashing(grammar: Grammar, text: Str) -> List<(Text, Text)> {

@@ -3,6 +3,7 @@
 import agreement { Grammar }
 import random
 import unicode
+import ./helpers/languages { alphabets }
 
 const stems: List<Text> = ["in", "1", "(a)", "l'eau"]
 const endings: List<Text> = ["", ".", "!", "?", "..", "?!", "..."]
@@ -37,16 +38,6 @@ test "a listed mark is never dropped before the end, or if the grammar has that 
 
 test "a word that a caller has split off with its mark still has to be listed with it" {
   expect Grammar("S -> W", "in: W").parse_words(["in."]) is :unknown_words(_)
-}
-
-// Returns each small letter with its capital. Turkish pairs the two kinds of i in its own way.
-pub fn alphabets() -> List<(Char, Char)> {
-  capitals = List
-    .filled_by(0x2_0000, code => Char.of(u32(code)))
-    .filter_map(c => c)
-    .filter(c => unicode.category(c) is :uppercase_letter | :titlecase_letter)
-  capitals.map(c => (unicode.lower_char(c), c)).filter(((small, c)) => small != c)
-    + [('i', 'İ'), ('ı', 'I')]
 }
 
 test "a listed word is found with a capital in any alphabet, but only if it's first" {

@@ -5,10 +5,11 @@ import agreement { Grammar }
 import random
 import /speed/samples
 import /speed/ties { Way }
+import ./helpers/outcomes { corrected }
 
 fn corrected_rates(text: Str, keep: [Int] = []) -> List<Text> {
   grammar = Grammar(samples.rate_rules, samples.currency_entries(170) + samples.currency_line(170))
-  grammar.correct(text, 10, keep).map(correction => copy correction.text)
+  corrected(grammar, text, keep)
 }
 
 test "a rate that's written backwards is corrected, with 170 currencies on a line" {

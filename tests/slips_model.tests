@@ -3,7 +3,7 @@
 
 import agreement { Grammar, Part }
 import random
-import ./worlds { Rule, Symbol, World }
+import ./helpers/worlds { Rule, Symbol, World }
 
 type Kind = never_given | never_asked | lone_variable | dead_end | unreached
 
@@ -103,10 +103,7 @@ fn compare(seed: u64) -> List<Slip>? {
   var rng = random.new(seed)
   plain = worlds.random_world(edit rng, variable_share: if seed % 2 == 0 { 0.8 } else { 0.1 })
   world = if seed % 3 == 0 { worlds.with_repeats(plain) } else { plain }
-  grammar = Grammar(worlds.rules_text(world), worlds.word_list_text(world)) catch e {
-    expect e.message.contains("can be made of just itself")
-    return none
-  }
+  grammar = try world.grammar()
 
   (warnings, slips) = (grammar.warnings(), slips_in(world))
   expect warnings.map(each => (each.part, each.line)) == slips.map(each => (each.part, each.line))

@@ -3,18 +3,15 @@
 
 import agreement { Grammar }
 import random
-import ./audit
+import ./helpers/audit
 import ./cost_model
-import ./worlds
+import ./helpers/worlds
 
 // Returns the number of clashes in each sentence that's a mistake.
 fn compare(seed: u64) -> List<Size> {
   var rng = random.new(seed), seen = List<Size>()
   world = worlds.random_world(edit rng, is_wide: true)
-  grammar = Grammar(worlds.rules_text(world), worlds.word_list_text(world)) catch e {
-    expect e.message.contains("can be made of just itself")
-    return seen
-  }
+  grammar = world.grammar() else return seen
 
   for _ in 0..3 {
     words = worlds.random_sentence(edit rng, world, 4)

@@ -1,5 +1,6 @@
 // Small random grammars and sentences. They have so few names that parts often have to agree.
 
+import agreement { Grammar }
 import random { Rng }
 
 // Each feature has a value, such as "a", or a variable, such as "?x".
@@ -161,6 +162,17 @@ pub fn with_spellings(world: World, spell: fn(Str) -> Text) -> World {
 
   World { rules, entries: Map.of_pairs(world.entries.map((word, all) => (spell(word), copy all))) }
 }
+
+// Returns none if the rules have a circle, as random ones often do. Any other refusal fails the
+// test, and another test checks that these are deserved.
+pub fn load(rules: Str, word_list: Str) -> Grammar? {
+  Grammar(rules, word_list) catch e {
+    expect e.message.contains("can be made of just itself")
+    return none
+  }
+}
+
+pub fn World.grammar(self) -> Grammar? { load(rules_text(self), word_list_text(self)) }
 
 pub fn rules_text(world: World) -> Text {
   world.rules
