@@ -3,10 +3,10 @@
 
 import agreement { Grammar, Outcome, Stuck }
 import random { Rng }
-import ./cost_model
 import ./helpers/outcomes { described }
-import ./stuck_model
 import ./helpers/worlds { World }
+import ./models/cost_model
+import ./models/stuck_model
 
 test "a full stop that the grammar has doesn't turn the last word into an abbreviation" {
   grammar = Grammar(

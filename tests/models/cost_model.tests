@@ -1,7 +1,7 @@
 // Works out the fewest agreements that a sentence has to break, without listing its trees, so it
 // never has to give up. It tries every rule on every run of words until nothing gets cheaper.
 
-import ./helpers/worlds { Rule, Symbol, World }
+import ../helpers/worlds { Rule, Symbol, World }
 
 // A phrase's category, and its value for each feature, which is none if it leaves that out.
 pub data Phrase { category: Text, values: List<Text?> }

@@ -3,7 +3,7 @@
 
 import agreement { Correction, Grammar }
 import random { Rng }
-import ./helpers/worlds
+import ../helpers/worlds
 
 const spellings: List<Text> = [
   "in", "in.", "In", "in!", "in.)", "(in", "on", "on.", "mW", "..", ".)", ".", ".", "!", "(", ")",

@@ -3,8 +3,8 @@
 
 import agreement { Change, Correction, Grammar }
 import random { Rng }
-import ./cost_model
-import ./helpers/worlds { World }
+import ../helpers/worlds { World }
+import ../models/cost_model
 
 // Returns the word and then its other forms, in order.
 fn choices_for(word: Text, lines: [List<Text>]) -> List<Text> {

@@ -2,7 +2,7 @@
 // far fit if they're the beginning of some sentence, with the features ignored.
 
 import agreement { Stuck }
-import ./helpers/worlds { World }
+import ../helpers/worlds { World }
 
 // Returns none if the words are a sentence.
 pub fn find_stuck(world: World, words: [Text]) -> Stuck? {

@@ -3,8 +3,8 @@
 
 import agreement { Grammar }
 import random { Rng }
-import ./helpers/outcomes { described }
-import ./helpers/worlds { World }
+import ../helpers/outcomes { described }
+import ../helpers/worlds { World }
 
 const elisions: List<Text> = ["l'", "d'", "d'l'", "L'", "(l'", "'"]
 const others: List<Text> = ["a", "a.", "l'a", "l'a.", "d'a)", "(a", ".", ".", "(", ")"]

@@ -1,10 +1,12 @@
+// Compares outcomes, readings and clashes with the models, on random grammars of two features.
+
 import agreement { Grammar, Readings }
 import random
-import ./helpers/audit
-import ./cost_model
-import ./model
-import ./stuck_model
-import ./helpers/worlds { World }
+import ../helpers/audit
+import ../helpers/worlds { World }
+import ../models/cost_model
+import ../models/stuck_model
+import ../models/tree_model
 
 type Seen =
   | cyclic
@@ -49,7 +51,7 @@ fn compare_sentence(world: World, grammar: Grammar, words: [Text]) -> Seen {
 }
 
 fn compare_readings(world: World, words: [Text], readings: Readings) -> Seen {
-  consistent = model.consistent_trees(world, words, 200) catch _ {
+  consistent = tree_model.consistent_trees(world, words, 200) catch _ {
     last = readings.get((readings.count() else Int.max_value()) - 1) else panic("it has no reading")
     for reading in readings.first_items(3) + [last] {
       _ = audit.expect_sound(world, words, reading, [])

@@ -3,9 +3,9 @@
 
 import agreement { Grammar }
 import random
-import ./helpers/audit
-import ./cost_model
-import ./helpers/worlds
+import ../helpers/audit
+import ../helpers/worlds
+import ../models/cost_model
 
 // Returns the number of clashes in each sentence that's a mistake.
 fn compare(seed: u64) -> List<Size> {

@@ -3,7 +3,7 @@
 
 import agreement { Grammar, Part }
 import random
-import ./helpers/worlds { Rule, Symbol, World }
+import ../helpers/worlds { Rule, Symbol, World }
 
 type Kind = never_given | never_asked | lone_variable | dead_end | unreached
 

@@ -3,7 +3,7 @@
 
 import agreement { Correction }
 import random
-import ./cuts_model { Pair, model_cut, random_pair }
+import ./cuts { Pair, model_cut, random_pair }
 
 fn Pair.accepts(self, text: Str) -> Bool { @grammar.parse(text) is :accepted(_) }
 

@@ -1,7 +1,7 @@
 // A slow and obvious parser, written from the spec. It builds every tree from smaller ones, and
 // tries every value for every variable.
 
-import ./helpers/worlds { Rule, Symbol, World }
+import ../helpers/worlds { Rule, Symbol, World }
 
 // The outline says which rules were used where, and there's an entry for each word. For each set of
 // features that the tree's head can have, `costs` has the fewest agreements that must break below

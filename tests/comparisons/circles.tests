@@ -3,8 +3,8 @@
 
 import agreement { Grammar }
 import random
-import ./cost_model { Instance, Phrase }
-import ./helpers/worlds { Rule, Symbol, World }
+import ../helpers/worlds { Rule, Symbol, World }
+import ../models/cost_model { Instance, Phrase }
 
 fn lines_in_circles(rules: [Rule]) -> List<Int> {
   all = rules.flat_map(rule => cost_model.instances(rule))
