@@ -1,12 +1,7 @@
 // The last word may be listed with a mark that the grammar also has as a word, as "in." is. Then
 // the mark may be the word's, the sentence's or both.
 
-import agreement { Grammar, Outcome, Stuck }
-import random { Rng }
-import ./helpers/outcomes { described }
-import ./helpers/worlds { World }
-import ./models/cost_model
-import ./models/stuck_model
+import agreement { Grammar, Stuck }
 
 test "a full stop that the grammar has doesn't turn the last word into an abbreviation" {
   grammar = Grammar(
@@ -41,97 +36,6 @@ test "a clash is found in a sentence whose full stop serves twice" {
 
   expect grammar.parse("Set weight to 3 in.") is :mistake(mistake)
     and "{mistake}" == `"weight" has dim=mass, but "in." has dim=length`
-}
-
-type Verdict = accepted | clashes(Int) | stuck_at(Int) | unknown
-
-fn verdict_of(outcome: Outcome) -> Verdict {
-  match outcome {
-    :accepted(_) => :accepted
-    :mistake(mistake) => :clashes(mistake.clashes.size)
-    :no_parse(stuck) => :stuck_at(stuck.position)
-    :unknown_words(_) => :unknown
-  }
-}
-
-fn model_verdict(world: World, words: [Text]) -> Verdict {
-  if words.any(word => world.entries_of(word).is_empty()) { return :unknown }
-  if stuck_model.find_stuck(world, words) is some(stuck) { return :stuck_at(stuck.position) }
-  fewest = cost_model.fewest_broken(world, words) else panic("the models disagree")
-  if fewest == 0 { :accepted } else { :clashes(fewest) }
-}
-
-fn beats(a: Verdict, b: Verdict) -> Bool {
-  match (a, b) {
-    (_, :accepted) | (:unknown, _) => false
-    (:accepted, _) | (_, :unknown) => true
-    (:clashes(mine), :clashes(other)) => mine < other
-    (:stuck_at(mine), :stuck_at(other)) => mine > other
-    (:clashes(_), :stuck_at(_)) => true
-    (:stuck_at(_), :clashes(_)) => false
-  }
-}
-
-// Which of a world's words are spelled like "in.", "in" and ".".
-data Roles { marked: Text, bare: Text, mark: Text }
-
-// Returns the words before the last one, and roles in which one of the splits is usually a
-// sentence.
-fn random_roles(edit rng: Rng, world: World) -> (List<Text>, Roles) {
-  words = worlds.random_sentence(edit rng, world, 4)
-  from_end = Set.of(words.reversed() + world.words() + ["unlisted", "missing"]).keys()
-  (a, b, c) = (from_end[0], from_end[1], from_end[2])
-  match rng.below(3) {
-    0 => (words[..max(words.size - 1, 0)], Roles { marked: a, mark: b, bare: c })
-    1 => (words[..max(words.size - 2, 0)], Roles { mark: a, bare: b, marked: c })
-    else => (words[..max(words.size - 2, 0)], Roles { mark: a, marked: b, bare: c })
-  }
-}
-
-// Compares the package with the models on a random grammar and sentence. Returns which of the three
-// splits was the best, and how good it was.
-fn compare(seed: u64) -> (Int, Verdict)? {
-  var rng = random.new(seed)
-  world = worlds.random_world(edit rng)
-  (before, roles) = random_roles(edit rng, world)
-  if not world.words().has(roles.marked) or not world.words().has(roles.mark) { return none }
-
-  mark = [".", "!", "?"][rng.below(3)]
-  spellings = Map.of_pairs([(roles.marked, "in{mark}"), (roles.bare, "in"), (roles.mark, "{mark}")])
-  spelled = worlds.with_spellings(world, word => spellings.get(word) else word)
-  grammar = try spelled.grammar()
-
-  splits = [
-    before + [roles.marked],
-    before + [roles.bare, roles.mark],
-    before + [roles.marked, roles.mark],
-  ]
-  verdicts = splits.map(words => model_verdict(world, words))
-  best = verdicts.find_where(mine => not verdicts.any(other => beats(other, mine)))
-    else panic("one of them is unbeaten")
-
-  typed = splits.map(words => words.map(word => spellings.get(word) else word))
-  text = typed[0].join(" ")
-  outcome = grammar.parse(text)
-  expect verdict_of(outcome) == verdicts[best] and grammar.split(text) == typed[best]
-  expect described(outcome) == described(grammar.parse_words(typed[best]))
-
-  // A caller's own split is never changed.
-  expect typed.map(words => verdict_of(grammar.parse_words(words))) == verdicts
-  (best, verdicts[best])
-}
-
-test "a sentence gets the best answer that its final mark allows" (seed: u64) { _ = compare(seed) }
-
-test "a fixed run of sentences gets the best answers, with each kind of them from each split" {
-  set_time_limit(120s)
-  found = List.filled_by(4000, seed => compare(u64(seed))).filter_map(best => best)
-  for split in 0..3 {
-    verdicts = found.filter(best => best.0 == split).map(best => best.1)
-    expect verdicts.count(verdict => verdict is :accepted) >= 10
-    expect verdicts.count(verdict => verdict is :clashes(_)) >= 10
-    expect verdicts.count(verdict => verdict is :stuck_at(_)) >= 10
-  }
 }
 
 test "the mistake with the fewest clashes is shown, and the earlier split in a draw" {

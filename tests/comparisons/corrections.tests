@@ -1,45 +1,9 @@
-// Compares the corrections with a model that's written from the ticket. It tries every way to swap
-// the words, and asks the other models which of them are correct.
+// Compares the corrections of a caller's own split with the model.
 
-import agreement { Change, Correction, Grammar }
+import agreement { Correction }
 import random { Rng }
-import ../helpers/worlds { World }
-import ../models/cost_model
-
-// Returns the word and then its other forms, in order.
-fn choices_for(word: Text, lines: [List<Text>]) -> List<Text> {
-  Set.of([word] + lines.filter(line => line.has(word)).flat_map(line => line)).keys()
-}
-
-fn changes(typed: [Text], words: [Text]) -> List<Change> {
-  List
-    .filled_by(typed.size, at => Change { position: at, typed: typed[at], replacement: words[at] })
-    .filter(change => change.typed != change.replacement)
-}
-
-fn model(world: World, lines: [List<Text>], typed: [Text], keep: [Int]) -> List<Correction> {
-  if cost_model.fewest_broken(world, typed) is none | some(0) { return [] }
-
-  // These are made in order, since the first word changes least often.
-  var all: List<List<Text>> = [[]]
-  for at, word in typed {
-    choices = choices_for(word, if keep.has(at) { [] } else { lines })
-    all = all.flat_map(start => choices.map(next => start + [next]))
-  }
-
-  for count in 1..=typed.size {
-    found = all.filter(words => {
-      changes(typed, words).size == count and cost_model.fewest_broken(world, words) == 0
-    })
-
-    if found.is_empty() { continue }
-    return found.map(words => {
-      Correction { changes: changes(typed, words), words, text: words.join(" ") }
-    })
-  }
-
-  []
-}
+import ../helpers/worlds
+import ../models/correction_model
 
 fn random_lines(edit rng: Rng, words: [Text]) -> List<List<Text>> {
   List.filled_by(rng.between(1, 3), _ => {
@@ -64,7 +28,7 @@ fn compare(seed: u64) -> List<List<Correction>> {
   for _ in 0..4 {
     typed = worlds.random_sentence(edit rng, world, 5)
     keep = List.filled_by(rng.below(3), _ => rng.between(-1, 5))
-    expected = model(world, lines, typed, keep)
+    expected = correction_model.corrections(world, lines, typed, keep)
     for most in [0, 1, 2, 3, 9999] {
       expect grammar.correct_words(typed, most, keep) == expected.first_items(most)
     }

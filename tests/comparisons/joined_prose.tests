@@ -3,13 +3,14 @@
 
 import agreement { Correction }
 import random
-import ./cuts { Pair, model_cut, random_pair }
+import ../helpers/joined_worlds { Pair, random_pair }
+import ../models/cut_model { cut_size }
 
 fn Pair.accepts(self, text: Str) -> Bool { @grammar.parse(text) is :accepted(_) }
 
 fn Pair.joins_next(self, words: [Text], at: Size) -> Bool {
   is_first = words[..at].all(word => word is "(" | "\"")
-  at + 1 < words.size and model_cut(@joining, words[at], is_first) == words[at].char_count()
+  at + 1 < words.size and cut_size(@joining, words[at], is_first) == words[at].char_count()
 }
 
 // Returns where the spaces after each word start and end. A last mark may have no place of its own.
