@@ -2,6 +2,7 @@
 
 import agreement { Grammar }
 import random
+import ../helpers/fixed_run { count_kinds }
 import ../helpers/worlds { Rule, Symbol, World }
 import ../models/circle_model { lines_in_circles }
 
@@ -21,7 +22,7 @@ fn bare(symbol: Symbol) -> Symbol { Symbol { ..symbol, features: Map() } }
 
 type Seen = no_circle | broken_by_values | broken_only_by_variables | circular
 
-fn compare(world: World) -> Seen {
+fn compare_world(world: World) -> Seen {
   in_circles = lines_in_circles(world.rules)
   _ = Grammar(worlds.rules_text(world), worlds.word_list_text(world)) catch e {
     expect e.part == :rules and in_circles.has(e.line)
@@ -43,16 +44,16 @@ fn compare(world: World) -> Seen {
 
 // Half of the grammars have mostly fixed values in their rules, since those are what break a
 // circle.
-fn compare_random(seed: u64) -> Seen {
+fn compare(seed: u64) -> List<Seen> {
   var rng = random.new(seed)
-  compare(worlds.random_world(edit rng, variable_share: if seed % 2 == 0 { 0.8 } else { 0.3 }))
+  world = worlds.random_world(edit rng, variable_share: if seed % 2 == 0 { 0.8 } else { 0.3 })
+  [compare_world(world)]
 }
 
-test "any small grammar is refused just if it has a circle" (seed: u64) { _ = compare_random(seed) }
+test "any small grammar is refused just if it has a circle" (seed: u64) { _ = compare(seed) }
 
 test "a fixed run of grammars is refused just where it has circles, and has every kind of them" {
   set_time_limit(120s)
-  var seen = Map<Seen, Int>()
-  for seed in 0..6000 { seen.increment(compare_random(u64(seed))) }
+  seen = count_kinds(6000, compare)
   expect Seen.all.all(kind => seen[kind] >= 20)
 }

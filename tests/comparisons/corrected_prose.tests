@@ -3,6 +3,7 @@
 
 import agreement { Correction, Grammar }
 import random { Rng }
+import ../helpers/fixed_run { count_kinds }
 import ../helpers/worlds
 import ../models/prose_model { with_capital }
 
@@ -97,10 +98,6 @@ test "a text's corrections are the model's, and keep to what was typed" (seed: u
 
 test "a fixed run of texts is corrected, with every kind of change to the text" {
   set_time_limit(120s)
-  var seen = Map<Seen, Int>()
-  for seed in 0..4000 {
-    for kind in compare(u64(seed)) { seen.increment(kind) }
-  }
-
+  seen = count_kinds(4000, compare)
   expect Seen.all.all(kind => seen[kind] >= 5)
 }

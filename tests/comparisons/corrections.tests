@@ -1,7 +1,7 @@
 // Compares the corrections of a caller's own split with the model.
 
-import agreement { Correction }
 import random { Rng }
+import ../helpers/fixed_run { count_kinds }
 import ../helpers/worlds
 import ../models/correction_model
 
@@ -13,9 +13,10 @@ fn random_lines(edit rng: Rng, words: [Text]) -> List<List<Text>> {
   })
 }
 
-// Returns all of each sentence's corrections, for the sentences that are mistakes.
-fn compare(seed: u64) -> List<List<Correction>> {
-  var rng = random.new(seed), seen = List<List<Correction>>()
+type Seen = no_correction | many_corrections | choice_of_several_swaps
+
+fn compare(seed: u64) -> List<Seen> {
+  var rng = random.new(seed), seen = List<Seen>()
   world = worlds.random_world(edit rng)
   if world.words().size < 2 { return seen }
 
@@ -33,7 +34,10 @@ fn compare(seed: u64) -> List<List<Correction>> {
       expect grammar.correct_words(typed, most, keep) == expected.first_items(most)
     }
 
-    if grammar.parse_words(typed) is :mistake(_) { seen.push(expected) }
+    if grammar.parse_words(typed) is not :mistake(_) { continue }
+    if expected.is_empty() { seen.push(:no_correction) }
+    if expected.size > 3 { seen.push(:many_corrections) }
+    if expected.size > 1 and expected[0].changes.size > 1 { seen.push(:choice_of_several_swaps) }
   }
 
   seen
@@ -46,8 +50,7 @@ test "the corrections are the model's, on any small grammar" (seed: u64) {
 
 test "the corrections are the model's on a fixed run of grammars, which has every kind of answer" {
   set_time_limit(120s)
-  seen = List.filled_by(4000, seed => compare(u64(seed))).flat_map(answers => answers)
-  expect seen.count(answer => answer.is_empty()) >= 500
-  expect seen.count(answer => answer.size > 3) >= 40
-  expect seen.count(answer => answer.size > 1 and answer[0].changes.size > 1) >= 40
+  seen = count_kinds(4000, compare)
+  expect seen[:no_correction] >= 500
+  expect seen[:many_corrections] >= 40 and seen[:choice_of_several_swaps] >= 40
 }

@@ -2,6 +2,7 @@
 // model's cuts.
 
 import random
+import ../helpers/fixed_run { count_kinds }
 import ../helpers/joined_worlds { Pair, random_pair }
 import ../helpers/outcomes { described }
 
@@ -41,6 +42,6 @@ test "a text is answered as it would be with no + line and a space at each cut" 
 
 test "a fixed run of texts is cut as the model does it, with every kind of outcome" {
   set_time_limit(120s)
-  seen = List.filled_by(3000, seed => compare(u64(seed))).flat_map(kinds => kinds)
-  expect Seen.all.all(kind => seen.count(each => each == kind) >= 100)
+  seen = count_kinds(3000, compare)
+  expect Seen.all.all(kind => seen[kind] >= 100)
 }

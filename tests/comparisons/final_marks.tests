@@ -2,6 +2,7 @@
 
 import agreement { Outcome }
 import random { Rng }
+import ../helpers/fixed_run { count_kinds }
 import ../helpers/outcomes { described }
 import ../helpers/worlds { World }
 import ../models/split_model { Verdict }
@@ -31,18 +32,19 @@ fn random_roles(edit rng: Rng, world: World) -> (List<Text>, Roles) {
   }
 }
 
-// Compares the package with the models on a random grammar and sentence. Returns which of the three
-// splits was the best, and how good it was.
-fn compare(seed: u64) -> (Int, Verdict)? {
+// Each has the position of the split that answered.
+type Seen = accepted(Int) | mistake(Int) | stuck(Int)
+
+fn compare(seed: u64) -> List<Seen> {
   var rng = random.new(seed)
   world = worlds.random_world(edit rng)
   (before, roles) = random_roles(edit rng, world)
-  if not world.words().has(roles.marked) or not world.words().has(roles.mark) { return none }
+  if not world.words().has(roles.marked) or not world.words().has(roles.mark) { return [] }
 
   mark = [".", "!", "?"][rng.below(3)]
   spellings = Map.of_pairs([(roles.marked, "in{mark}"), (roles.bare, "in"), (roles.mark, "{mark}")])
   spelled = worlds.with_spellings(world, word => spellings.get(word) else word)
-  grammar = try spelled.grammar()
+  grammar = spelled.grammar() else return []
 
   splits = [
     before + [roles.marked],
@@ -60,18 +62,22 @@ fn compare(seed: u64) -> (Int, Verdict)? {
 
   // A caller's own split is never changed.
   expect typed.map(words => verdict_of(grammar.parse_words(words))) == verdicts
-  (best, verdicts[best])
+  match verdicts[best] {
+    :accepted => [:accepted(best)]
+    :clashes(_) => [:mistake(best)]
+    :stuck_at(_) => [:stuck(best)]
+    :unknown => []
+  }
 }
 
 test "a sentence gets the best answer that its final mark allows" (seed: u64) { _ = compare(seed) }
 
 test "a fixed run of sentences gets the best answers, with each kind of them from each split" {
   set_time_limit(120s)
-  found = List.filled_by(4000, seed => compare(u64(seed))).filter_map(best => best)
+  seen = count_kinds(4000, compare)
   for split in 0..3 {
-    verdicts = found.filter(best => best.0 == split).map(best => best.1)
-    expect verdicts.count(verdict => verdict is :accepted) >= 10
-    expect verdicts.count(verdict => verdict is :clashes(_)) >= 10
-    expect verdicts.count(verdict => verdict is :stuck_at(_)) >= 10
+    expect seen[:accepted(split)] >= 10
+      and seen[:mistake(split)] >= 10
+      and seen[:stuck(split)] >= 10
   }
 }

@@ -3,6 +3,7 @@
 
 import agreement { Correction }
 import random
+import ../helpers/fixed_run { count_kinds }
 import ../helpers/joined_worlds { Pair, random_pair }
 import ../models/cut_model { cut_size }
 
@@ -94,6 +95,6 @@ test "a correction has a space after a joining word only if it needs one" (seed:
 
 test "a fixed run of texts is corrected, with spaces that are lost, kept and gained" {
   set_time_limit(120s)
-  seen = List.filled_by(3000, seed => compare(u64(seed))).flat_map(kinds => kinds)
-  expect Seen.all.all(kind => seen.count(each => each == kind) >= 20)
+  seen = count_kinds(3000, compare)
+  expect Seen.all.all(kind => seen[kind] >= 20)
 }

@@ -3,6 +3,7 @@
 import agreement { Grammar, Readings }
 import random
 import ../helpers/audit
+import ../helpers/fixed_run { count_kinds }
 import ../helpers/worlds { World }
 import ../models/cost_model
 import ../models/stuck_model
@@ -84,11 +85,7 @@ test "it agrees with the model on any small grammar" (seed: u64) {
 
 test "it agrees with the model on a fixed run of grammars, which has every kind of outcome" {
   set_time_limit(120s)
-  var seen = Map<Seen, Int>()
-  for seed in 0..2000 {
-    for kind in compare(u64(seed)) { seen.increment(kind) }
-  }
-
+  seen = count_kinds(2000, compare)
   expect Seen.all.all(kind => kind is :too_many_trees or seen[kind] >= 100)
   expect 20 <= seen[:too_many_trees] < seen.values().sum() / 100
 }

@@ -4,12 +4,14 @@
 import agreement { Grammar }
 import random
 import ../helpers/audit
+import ../helpers/fixed_run { count_kinds }
 import ../helpers/worlds
 import ../models/cost_model
 
-// Returns the number of clashes in each sentence that's a mistake.
-fn compare(seed: u64) -> List<Size> {
-  var rng = random.new(seed), seen = List<Size>()
+type Seen = one_clash | many_clashes
+
+fn compare(seed: u64) -> List<Seen> {
+  var rng = random.new(seed), seen = List<Seen>()
   world = worlds.random_world(edit rng, is_wide: true)
   grammar = world.grammar() else return seen
 
@@ -21,7 +23,8 @@ fn compare(seed: u64) -> List<Size> {
       :mistake(mistake) => {
         expect mistake.clashes.size == fewest
         _ = audit.expect_sound(world, words, mistake.reading, mistake.clashes)
-        seen.push(mistake.clashes.size)
+        if mistake.clashes.size == 1 { seen.push(:one_clash) }
+        if mistake.clashes.size > 3 { seen.push(:many_clashes) }
       }
       :no_parse(_) | :unknown_words(_) => expect fewest is none
     }
@@ -37,6 +40,6 @@ test "a mistake has the model's number of clashes, on any wide grammar" (seed: u
 
 test "so it has on a fixed run of wide grammars, with few clashes and with many" {
   set_time_limit(120s)
-  seen = List.filled_by(600, seed => compare(u64(seed))).flat_map(counts => counts)
-  expect seen.count(count => count == 1) >= 100 and seen.count(count => count > 3) >= 50
+  seen = count_kinds(600, compare)
+  expect seen[:one_clash] >= 100 and seen[:many_clashes] >= 50
 }
