@@ -4,6 +4,7 @@
 import agreement { Grammar }
 import random
 import tasks
+import ./cases { clash_count }
 import ./phrases
 import ./samples
 import ./sums
@@ -29,43 +30,14 @@ fn corrects(grammar: Grammar, text: Str, keep: [Int], expected: List<Text>) -> B
   })
 }
 
-// An accepted sentence has no clashes.
-fn clash_count(grammar: Grammar, text: Str) -> Int {
-  match grammar.parse(text) {
-    :accepted(_) => 0
-    :mistake(mistake) => mistake.clashes.size
-    :no_parse(_) | :unknown_words(_) => panic("each sample parses")
-  }
-}
-
 fn finds_clashes(grammar: Grammar, text: Str, expected: Int) -> Bool {
   is_quick("parse: {text}", expected, () => clash_count(grammar, text))
 }
 
-fn reported_cases() -> List<Bool> {
-  rates = Grammar(samples.rate_rules, samples.currency_entries(170) + samples.currency_line(170))
-  backwards = ["C1 to C2", "C1 to C1", "C2 to C2", "C2 to C1"].map(rate => "{rate} plus {rate}")
-  kept = "C1 to C3 plus C1 to C3 plus C1 to C3"
-  tied_rules = "{samples.tied_rate_rules}\n{samples.currency_rules(170)}"
-  german = Grammar(samples.german_rules(), samples.german_words())
-  dogs = "Die schönen neuen kleinen alten roten Hunde sieht der Katze mit das Hund ohne dem Haus"
-  [
-    corrects(rates, "C1 to C2 plus C2 to C1", [], backwards),
-    corrects(rates, "C1 to C2 plus C1 to C2 plus C1 to C3", [10], [kept]),
-    finds_clashes(
-      Way.by_entry.grammar(has_unit_rules: false),
-      "2 F plus 2 ohm plus 2 S plus 2 lx plus 2 L plus 2 J/K plus 2 J/mol",
-      15,
-    ),
-    finds_clashes(Way.by_entry.grammar(has_unit_rules: true), "2 m plus ".repeat(5) + "2 kg", 2),
-    finds_clashes(
-      Grammar(tied_rules, samples.tied_rate_plus),
-      "C1 to C2 plus ".repeat(12) + "C1 to C3",
-      1,
-    ),
-    finds_clashes(german, "Das kleinen alten roten Katze sehen der kleinen alten roten Haus.", 5),
-    finds_clashes(german, "{dogs} mit die Katze ohne dem Hunde mit das Katze.", 10),
-  ]
+fn known_cases() -> List<Bool> {
+  to_parse = cases.tied_sums() + cases.german()
+  cases.rates().map(case => corrects(case.grammar, case.text, case.keep, case.expected))
+    + to_parse.map(case => finds_clashes(case.grammar, case.text, case.clash_count))
 }
 
 fn corrected_sums() -> List<Bool> {
@@ -123,7 +95,7 @@ fn long_rules() -> List<Bool> {
 }
 
 fn main() -> u8 {
-  passed = reported_cases()
+  passed = known_cases()
     + corrected_sums()
     + [corrected_in_many_ways()]
     + tied_units()
