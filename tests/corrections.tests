@@ -182,6 +182,7 @@ test "the example in README.md is corrected as it shows" {
   rules = "S -> NP[num=?n] V[num=?n]\nNP[num=?n] -> Det[num=?n] N[num=?n]"
   word_list = """
     the: Det
+    this: Det[num=sg]
     dog: N[num=sg]
     dogs: N[num=pl]
     sleeps: V[num=sg]

@@ -82,7 +82,7 @@ test "an alternative that fails only by its values isn't warned of" {
   expect warnings_of("S -> N[num=dual] V[num=pl]").is_empty()
 }
 
-test "the grammar at the top of README.md has no warnings" {
+test "a grammar with a word that leaves a feature out, or has several entries, has no warnings" {
   rules = "S -> NP[num=?n] V[num=?n]\nNP[num=?n] -> Det[num=?n] N[num=?n]"
   word_list = """
     the: Det

@@ -53,5 +53,5 @@ the tree breaks just as few agreements either way.
 ## How we know that it's right
 
 The claims here are about penalties, and their lemmas are in proofs/. [README.md](../../README.md#what-is-proved-and-what-is-only-tested)
-says what they cover. `Ballot.finish` has none, so after a change to it, look first at the random
-comparisons in tests/ that use four features, and at test/speed.sh.
+says what they cover. `Ballot.finish` has none, so after a change to it, look first at
+tests/comparisons/wide_mistakes.tests and test/speed.sh.
