@@ -373,10 +373,10 @@ one of 300 words with 149 clashes about 30 ms. test/speed.sh times these and man
 | Finding ten clashes in 25 words of German, where rules list up to five adjectives one by one | 0.1 s |
 
 A call can be slow in these cases, of which only the first needs an ambiguous rule:
-- **A sentence has many trees.** Time can grow with the cube of a sentence's length, and for a mistake, exponentially
-  with the number of features. A grammar that allowed every bracketing took 2 s on 30 random words, each
-  with three entries of four features. It took 10 s on 24 with three features of six values, when its
-  left side had each variable twice.
+- **A sentence has many trees.** Time can grow with the cube of a sentence's length, and for a mistake,
+  exponentially with the number of features. A grammar that allowed every bracketing took 2 s on 30
+  random words, each with three entries of four features. It took 10 s on 24 with three features of six
+  values, when its left side had each variable twice.
 - **A mistake is under a long rule, whose words have many entries.** Time grows with the ways to pick the
   words' entries, or with the ways to pick the variables' values if those are fewer. A German sentence
   with six nouns of five adjectives each took 0.3 s, and 30 ms under a recursive rule. One rule for

@@ -1,18 +1,17 @@
 // Writes a correction into the text that was typed, and leaves the rest of that text as it was.
 
 import unicode
+import ./forms { Form }
 import ./marks { end_marks }
 import ./notation { is_invisible, visible }
-import ./forms { Form }
 
 // A word or a mark, with the spaces and invisible characters that were typed before it.
 data Piece {
   before: Text,
   text: Text,
   follows_cut: Bool = false,  // It's apart from the word before it, though no space was typed.
-  // It follows a joining word, so it gets a space only if the text needs one.
-  is_joined: Bool = false,
-  is_new: Bool = false,  // It was swapped in.
+  is_joined: Bool = false,    // It follows a joining word, so it's spaced only if it has to be.
+  is_new: Bool = false,       // It was swapped in.
 }
 
 fn Piece.has_space(self) -> Bool { @before.chars.any(c => c.is_space()) }
