@@ -164,11 +164,11 @@ inline fn Parser.next_item(edit self) -> Size? {
 
 inline fn Parser.is_sentence(self, id: Size) -> Bool {
   item = @chart.items[id].item
-  item.kind == :phrase(sentence_category) and item.start == 0 and item.end == @words.size
+  item.start == 0 and item.end == @words.size and item.kind == :phrase(sentence_category)
 }
 
 // Adds the items that can be made from this one and those that came before it.
-fn Parser.build_on(edit self, id: Size) {
+inline fn Parser.build_on(edit self, id: Size) {
   proved require @is_sound()
   claim @is_sound() and @chart.grew_from(old @chart)
 
