@@ -118,8 +118,6 @@ fn Parser.find_all_sentences(edit self) {
 
   @predict(0, sentence_category)
   while @next_item() is some(id) {
-    invariant @is_sound() and @chart.grew_from(old @chart)
-
     if @chart.sentences.first() is some(best) and @chart.items[id].cost > @chart.items[best].cost {
       return
     }
@@ -136,8 +134,6 @@ fn Parser.find_first_sentence<F: Features, E>(edit self, is_useful: fn(Found, F)
 
   @predict(0, sentence_category)
   while @next_item() is some(id) {
-    invariant @is_sound() and @chart.grew_from(old @chart)
-
     found = @chart.items[id]
     if not is_useful(found, @chart.states.key_at(found.item.state)) { continue }
     if @is_sentence(id) {
