@@ -10,12 +10,12 @@ pub data ToCorrect { grammar: Grammar, text: Text, keep: List<Int> = [], expecte
 
 pub data ToParse { grammar: Grammar, text: Text, clash_count: Int }
 
-// An accepted sentence has no clashes.
-pub fn clash_count(grammar: Grammar, text: Str) -> Int {
+// An accepted sentence has no clashes. Returns none if the text is neither that nor a mistake.
+pub fn clash_count(grammar: Grammar, text: Str) -> Int? {
   match grammar.parse(text) {
     :accepted(_) => 0
     :mistake(mistake) => mistake.clashes.size
-    :no_parse(_) | :unknown_words(_) => panic("each sample parses")
+    :no_parse(_) | :unknown_words(_) => none
   }
 }
 

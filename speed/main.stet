@@ -31,7 +31,7 @@ fn corrects(grammar: Grammar, text: Str, keep: [Int], expected: List<Text>) -> B
 }
 
 fn finds_clashes(grammar: Grammar, text: Str, expected: Int) -> Bool {
-  is_quick("parse: {text}", expected, () => clash_count(grammar, text))
+  is_quick("parse: {text}", some(expected), () => clash_count(grammar, text))
 }
 
 fn known_cases() -> List<Bool> {
@@ -70,7 +70,8 @@ fn tied_units() -> List<Bool> {
     var rng = random.new(u64(seed))
     text = ties.random_sum(edit rng, most_terms: 30)
     grammar = ways[seed / 4].grammar(has_unit_rules: seed % 2 == 0)
-    finds_clashes(grammar, text, clash_count(Way.plainly.grammar(false), text))
+    expected = clash_count(Way.plainly.grammar(false), text) else panic("each sum parses")
+    finds_clashes(grammar, text, expected)
   })
 }
 
@@ -79,7 +80,8 @@ fn tied_currencies() -> List<Bool> {
     var rng = random.new(u64(seed))
     sum = sums.random_sum(edit rng, width: 2)
     rules = "{samples.tied_rate_rules}\n{samples.currency_rules(sum.currency_count)}"
-    expected = clash_count(sum.grammar(has_currency_rules: false), sum.text())
+    expected =
+      clash_count(sum.grammar(has_currency_rules: false), sum.text()) else panic("each sum parses")
     finds_clashes(Grammar(rules, samples.tied_rate_plus), sum.text(), expected)
   })
 }
